@@ -1,0 +1,40 @@
+import ./helpers { place }
+
+test "outlines and holes are read, around comments, commas and blank lines" {
+  text = "\u{feff}# Fiji\r\noutline Big one\r\n1 2\n\n3,4 # a cape\n -5.5,\t6\nhole\n1 1\n2 2\n3 1"
+  expect parse(text) == [
+    Ring { corners: [place(1.0, 2.0), place(3.0, 4.0), place(-5.5, 6.0)] },
+    Ring { is_hole: true, corners: [place(1.0, 1.0), place(2.0, 2.0), place(3.0, 1.0)] },
+  ]
+}
+
+test "a longitude may be written from either side of the date line" {
+  expect parse("outline\n0 180\n0 190\n9 -185") == parse("outline\n0 -180\n0 -170\n9 175")
+}
+
+test "each mistake is reported with its line" {
+  expect parse("") fails Mistake { line: 1, problem: :no_outline }
+  expect parse("# Chile\n1 2") fails Mistake { line: 2, problem: :no_outline }
+  expect parse("hole\n1 2") fails Mistake { line: 1, problem: :no_outline }
+  expect parse("outline\n90.001 0") fails Mistake { line: 2, problem: :bad_latitude }
+  expect parse("outline\n0 -360.5") fails Mistake { line: 2, problem: :bad_longitude }
+  expect parse("\noutline\n0 0\n1 1") fails Mistake { line: 2, problem: :too_few_corners }
+  expect parse("outline\n0 0\n1 180\n2 90") fails Mistake { line: 2, problem: :no_short_way }
+  expect parse("outline\n0 0\n1 90\n2 180") fails Mistake { line: 4, problem: :no_short_way }
+}
+
+test "a corner is exactly two numbers" {
+  corner = each("1", "1 2 3", "1N 2E", "nan 0", "0 inf", "1,5 2,5", "outlines")
+  expect parse("outline\n{corner}") fails Mistake { line: 2, problem: :not_a_corner }
+}
+
+test "any two numbers are a corner or a mistake" (latitude: F64, longitude: F64) {
+  is_read = {
+    _ = parse_corner("{latitude} {longitude}", 1)
+    true
+  } catch _ {
+    false
+  }
+
+  expect is_read == (latitude.abs() <= 90.0 and longitude.abs() <= 360.0)
+}

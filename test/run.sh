@@ -1,0 +1,7 @@
+#!/bin/sh
+# Tests the built program, $PROGRAM. It runs in an empty folder.
+set -e
+
+printf 'outline\n30 160\n30 -160\n60 -160\n60 160\n' > pacific
+"$PROGRAM" pacific | grep -q '1 ring'
+"$PROGRAM" --help | grep -q usage
