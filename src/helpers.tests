@@ -1,9 +1,43 @@
 // Shorthands that several modules' tests share.
 import ./globe { Place }
+import ./outlines { Ring }
+import ./region { Region }
 
 pub fn place(latitude: F64, longitude: F64) -> Place {
   Place {
     latitude: globe.from_degrees(latitude),
     longitude: globe.meridian(globe.from_degrees(longitude)),
   }
+}
+
+// Returns the text of a ring, which runs east from `west` to `east` however far that is.
+pub fn box(south: F64, north: F64, west: F64, east: F64, kind: Str = "outline") -> Text {
+  longitudes = List.filled_by(4, step => west + (east - west) * F64(step) / 3.0)
+  corners = longitudes.map(longitude => "{south} {longitude}")
+    + longitudes.reversed().map(longitude => "{north} {longitude}")
+  "{kind}\n{corners.join("\n")}\n"
+}
+
+// Returns the text of a ring that follows a parallel all the way round.
+pub fn cap(latitude: F64, kind: Str = "outline") -> Text {
+  "{kind}\n{latitude} 0\n{latitude} 120\n{latitude} -120\n"
+}
+
+pub fn region_of(text: Str) -> Region { Region.new(outlines.parse(text)) }
+
+// A corner on a coarse grid, so that generated rings often touch, overlap and reach a pole.
+pub data GridCorner { row: Row, column: Column }
+type Row = Int where -6 <= it <= 6
+type Column = Int where 0 <= it < 15
+pub data GridRing { is_hole: Bool, first_three: [GridCorner; 3], rest: List<GridCorner> }
+
+// Returns the rings, turned east by `turn`. The first is always an outline.
+pub fn rings_of(first: GridRing, rest: [GridRing], turn: Int = 0) -> List<Ring> {
+  ([GridRing { ..first, is_hole: false }] + rest).map(ring => Ring {
+    is_hole: ring.is_hole,
+    corners: (ring.first_three + ring.rest).map(corner => Place {
+      latitude: corner.row * 15 * globe.degree,
+      longitude: globe.meridian(corner.column * 24 * globe.degree + turn),
+    }),
+  })
 }

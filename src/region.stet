@@ -1,0 +1,108 @@
+// Which places are in the editor's region.
+//
+// A place is within a ring if the ring is crossed an odd number of times on the way to it from the
+// north pole, or an even number if the ring holds that pole. Of the rings that a place is within,
+// the last decides: it's in the region if that one is an outline, and not if it's a hole.
+import ./edges { Edge }
+import ./globe { Latitude, Longitude, Place, full_turn, quarter_turn, radians }
+import ./outlines { Ring }
+import ./span { Span }
+
+data RingFacts { is_hole: Bool, holds_north_pole: Bool }
+
+pub type Region {
+  rings: List<RingFacts>,
+  index: edges.Index,
+  pub readonly span: Span,  // of the outlines, since a hole adds nothing
+}
+
+// The part of a meridian from `south` up to `north`.
+pub data Run { south: Latitude, north: Latitude }
+
+// A ring that goes round the globe holds the pole on its smaller side. Others hold neither.
+fn holds_north_pole(corners: [Place]) -> Bool {
+  var turned = 0, area_from_equator = 0.0
+  for at, corner in corners {
+    next = corners[(at + 1) % corners.size]
+    offset: Int = globe.offset(corner.longitude, next.longitude)
+    (from, to) = (radians(corner.latitude), radians(next.latitude))
+    half_rise = (to - from) / 2.0
+    taper = if half_rise == 0.0 { 1.0 } else { half_rise.sin() / half_rise }
+    turned += offset
+    area_from_equator += radians(offset) * (from + half_rise).sin() * taper
+  }
+
+  (turned / full_turn) % 2 != 0 and area_from_equator / F64(turned) >= 0.0
+}
+
+pub fn Region.new(rings: [Ring]) -> Region {
+  var all_edges = List<Edge>()
+  for number, ring in rings {
+    for at, corner in ring.corners {
+      all_edges.push(Edge.between(corner, ring.corners[(at + 1) % ring.corners.size], number))
+    }
+  }
+
+  outline_edges = all_edges.filter(edge => not rings[edge.ring].is_hole)
+  Region {
+    rings: rings.map(ring => {
+      RingFacts { is_hole: ring.is_hole, holds_north_pole: holds_north_pole(ring.corners) }
+    }),
+    index: edges.Index.new(all_edges),
+    span: span.around(outline_edges.map(edge => edge.span)),
+  }
+}
+
+pub fn Region.contains(self, place: Place) -> Bool {
+  // These come ring by ring. A ring that holds a pole crosses every meridian, so it's among them.
+  near = @index.near(place.longitude)
+  var is_inside = false, at = 0
+  while at < near.size {
+    ring = near[at].ring
+    var is_within = @rings[ring].holds_north_pole
+    while at < near.size and near[at].ring == ring {
+      if near[at].crossing(place.longitude) is some(latitude) and latitude > place.latitude {
+        is_within = not is_within
+      }
+
+      at += 1
+    }
+
+    if is_within { is_inside = not @rings[ring].is_hole }
+  }
+
+  is_inside
+}
+
+data Crossing { latitude: Latitude, ring: Size }
+
+// Returns the parts of a meridian that are in the region, from north to south.
+pub fn Region.runs_along(self, longitude: Longitude) -> List<Run> {
+  var crossings = List<Crossing>(), within = Set<Size>()
+  for edge in @index.near(longitude) {
+    latitude = edge.crossing(longitude) else continue
+    crossings.push(Crossing { latitude, ring: edge.ring })
+    if @rings[edge.ring].holds_north_pole { _ = within.add(edge.ring) }
+  }
+
+  crossings.sort_by_int(crossing => -crossing.latitude)
+
+  var runs = List<Run>(), north: Latitude = quarter_turn
+  for crossing in crossings {
+    if crossing.latitude < north and @is_inside(within) {
+      runs.push(Run { south: crossing.latitude, north })
+    }
+
+    north = crossing.latitude
+    if not within.add(crossing.ring) { _ = within.swap_remove(crossing.ring) }
+  }
+
+  if north > -quarter_turn and @is_inside(within) { runs.push(Run { south: -quarter_turn, north }) }
+
+  runs
+}
+
+// Returns whether a place that is within just these rings is in the region.
+fn Region.is_inside(self, within: Set<Size>) -> Bool {
+  within.keys().max() is some(last) and not @rings[last].is_hole
+}

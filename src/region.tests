@@ -1,0 +1,87 @@
+import ./globe { degree }
+import ./helpers { GridRing, box, cap, place, region_of, rings_of }
+
+test "a region across the date line holds what's near it, and nothing round the back" {
+  region = region_of("outline\n-10 170\n-10 -170\n10 -170\n10 170")
+  expect region.span == Span { west: 170 * degree, width: 20 * degree }
+  for longitude in -180..180 {
+    expect region.contains(place(0.0, F64(longitude))) == (longitude >= 170 or longitude < -170)
+  }
+
+  expect not region.contains(place(each(-11.0, 11.0), 180.0))
+}
+
+test "a ring round the globe holds its smaller side, whichever way it runs" {
+  latitude = each(-60.0, -1.0, 1.0, 60.0)
+  region = region_of(each(cap(latitude), "outline\n{latitude} 0\n{latitude} -120\n{latitude} 120"))
+  expect region.span.circles_globe()
+  expect region.contains(place(90.0, 7.0)) == (latitude > 0.0)
+  expect region.contains(place(-90.0, 7.0)) == (latitude < 0.0)
+  expect not region.contains(place(0.0, 7.0))
+}
+
+test "Antarctica may be closed through the pole, as many data sets have it" {
+  region = region_of("outline\n-70 -180\n-70 -60\n-70 60\n-70 180\n-90 180\n-90 -180")
+  expect region.runs_along(each(0, -180 * degree))
+    == [Run { south: -90 * degree, north: -70 * degree }]
+}
+
+test "an island in a lake is land, and a hole adds nothing where it sticks out" {
+  lake = box(10.0, 30.0, 10.0, 50.0, "hole")
+  region = region_of(box(0.0, 40.0, 0.0, 40.0) + lake + box(15.0, 25.0, 15.0, 25.0))
+  expect [5.0, 12.0, 20.0, 35.0, 45.0].map(longitude => region.contains(place(20.0, longitude)))
+    == [true, false, true, false, false]
+  expect region.span == Span { west: 0, width: 40 * degree }
+}
+
+type Step = Int where 0 <= it <= 8
+data GridBox { is_hole: Bool, south: Step, height: Step, west: Step, width: Step }
+
+test "boxes match a plain model" (first: GridBox, rest: List<GridBox>) {
+  boxes = [GridBox { ..first, is_hole: false }] + rest
+  region = region_of(
+    boxes
+      .map(it => {
+        (south, west) = (F64(it.south * 10 - 80), F64(it.west * 40 - 300))
+        kind = if it.is_hole { "hole" } else { "outline" }
+        box(south, south + F64(it.height * 10), west, west + F64(it.width * 40), kind)
+      })
+      .join("")
+  )
+
+  for row in 0..16 {
+    for column in 0..9 {
+      last = boxes.last_where(it => {
+        0 <= row - it.south < it.height and (column - it.west).floor_mod(9) < it.width
+      })
+
+      expect region.contains(place(F64(row * 10 - 75), F64(column * 40 - 280)))
+        == (last is some(it) and not it.is_hole)
+    }
+  }
+}
+
+test "a meridian's runs hold each place inside once" (
+  first: GridRing,
+  rest: List<GridRing>,
+  anywhere: Longitude,
+) {
+  region = Region.new(rings_of(first, rest))
+  for longitude in [anywhere, 0, 100 * degree, -180 * degree] {
+    runs = region.runs_along(longitude)
+    for latitude in -quarter_turn..quarter_turn by 5 * degree {
+      expect runs.count(run => run.south <= latitude < run.north)
+        == if region.contains(Place { latitude, longitude }) { 1 } else { 0 }
+    }
+  }
+}
+
+test "turning a region over the date line changes nothing" (
+  first: GridRing,
+  rest: List<GridRing>,
+  turn: Longitude,
+  longitude: Longitude,
+) {
+  expect Region.new(rings_of(first, rest, turn)).runs_along(globe.meridian(longitude + turn))
+    == Region.new(rings_of(first, rest)).runs_along(longitude)
+}
