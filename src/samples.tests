@@ -1,0 +1,77 @@
+import math { pi }
+import ./globe { degree }
+import ./helpers { GridRing, box, cap, rings_of }
+
+fn samples_of(text: Str) -> List<Sample> {
+  rings = outlines.parse(text)
+  of(Region.new(rings), rings)
+}
+
+fn total(samples: [Sample]) -> F64 { samples.sum(sample => sample.area) }
+
+fn box_area(south: F64, north: F64, width: F64) -> F64 {
+  (north.to_radians().sin() - south.to_radians().sin()) * width.to_radians()
+}
+
+fn is_close(found: F64, expected: F64, share: F64 = 1e-6) -> Bool {
+  found.is_near(expected, expected * share)
+}
+
+test "the weights add up to the true area" {
+  expect is_close(total(samples_of(box(-90.0, 90.0, -180.0, 180.0))), 4.0 * pi)
+  expect is_close(total(samples_of(cap(-30.0))), pi)
+  expect is_close(total(samples_of(cap(30.0) + cap(60.0, "hole"))), box_area(30.0, 60.0, 360.0))
+  expect is_close(total(samples_of(box(5.0, 9.0, 170.0, 200.0))), box_area(5.0, 9.0, 30.0))
+
+  // The integral of sin x from 0 to a quarter turn is 1.
+  expect is_close(total(samples_of("outline\n0 0\n0 90\n90 90")), 1.0)
+}
+
+test "a square degree at 60 north counts half as much as one on the equator" {
+  samples = samples_of(box(-0.5, 0.5, 0.0, 1.0) + box(59.5, 60.5, 0.0, 1.0))
+  northern = samples.filter(sample => sample.place.latitude > 30 * degree)
+  expect is_close(total(northern) / total(samples), 1.0 / 3.0)
+}
+
+test "a place in two outlines counts once" {
+  samples = samples_of(box(0.0, 10.0, 0.0, 20.0) + box(0.0, 10.0, 10.0, 30.0))
+  expect is_close(total(samples), box_area(0.0, 10.0, 30.0))
+}
+
+test "an islet far from a finely drawn coast keeps its share" {
+  coast = List.filled_by(20_000, step => {
+    angle = F64(step) * pi / 10_000.0
+    "{(0.01 * angle.sin()).to_fixed(6)} {(0.01 * angle.cos()).to_fixed(6)}\n"
+  })
+
+  samples = samples_of("outline\n{coast.join("")}outline\n0 100\n0.01 100.01\n0 100.02")
+  square_degree = (pi / 180.0).powi(2)
+  (islet, main) = (
+    samples.filter(sample => sample.place.longitude > degree),
+    samples.filter(sample => sample.place.longitude <= degree),
+  )
+  expect is_close(total(islet), 1e-4 * square_degree, 1e-3)
+  expect is_close(total(main), pi * 1e-4 * square_degree, 1e-3)
+}
+
+test "a region with no area has no samples" {
+  expect samples_of(
+    each("outline\n0 0\n1 0\n2 0", "outline\n0 0\n0 1\n0 2", cap(9.0) + cap(8.0, "hole"))
+  ).is_empty()
+}
+
+test "the area matches a count of evenly spread places" (first: GridRing, rest: List<GridRing>) {
+  set_time_limit(120s)
+  rings = rings_of(first, rest.first_items(2))
+  region = Region.new(rings)
+
+  // A sunflower spiral gives each place the same share of the globe.
+  count = 20_000
+  var inside = 0
+  for step in 0..count {
+    latitude = (F64(2 * step + 1) / F64(count) - 1.0).asin().to_degrees()
+    if region.contains(helpers.place(latitude, F64(step) * 137.507764)) { inside += 1 }
+  }
+
+  expect (total(of(region, rings)) / (4.0 * pi)).is_near(F64(inside) / F64(count), 0.01)
+}
