@@ -1,0 +1,75 @@
+// The projections, and a chart, which is one of them set up around a center.
+import ./cylinders { Cylinder }
+import ./geometry { Angles, Point, Stretch }
+import ./globe { Place, degree, radians }
+
+pub type Keeps = area | shape | neither
+
+// Maps that score the same are ranked in this order.
+pub table Projection     | title: Str               | keeps: Keeps {
+  mercator               | "Mercator"               | :shape
+  cylindrical_equal_area | "Cylindrical equal-area" | :area
+  equirectangular        | "Equirectangular"        | :neither
+}
+
+type Formulas = cylinder(Cylinder)
+
+pub type Chart {
+  pub readonly projection: Projection,
+  pub readonly center: Place,
+  formulas: Formulas,
+}
+
+// A pole has no length, so a standard parallel has to stop a little short of it.
+const highest_parallel = 90 * degree - degree / 1000
+
+fn standard_parallel(latitude: Int) -> Int { latitude.clamp(-highest_parallel, highest_parallel) }
+
+pub fn Chart.new(projection: Projection, center: Place) -> Chart {
+  parallel = radians(standard_parallel(center.latitude))
+  formulas: Formulas = match projection {
+    :mercator => :cylinder(Cylinder.new(:conformal, parallel))
+    :cylindrical_equal_area => :cylinder(Cylinder.new(:equal_area, parallel))
+    :equirectangular => :cylinder(Cylinder.new(:equidistant, parallel))
+  }
+
+  Chart { projection, center, formulas }
+}
+
+// The formulas only see longitudes from the center, so they can't tell where the date line is.
+fn Chart.angles_of(self, place: Place) -> Angles {
+  Angles {
+    latitude: radians(place.latitude),
+    longitude: radians(globe.offset(@center.longitude, place.longitude)),
+  }
+}
+
+// Returns where a place is drawn, or none if this chart can't show it.
+pub fn Chart.project(self, place: Place) -> Point? {
+  angles = @angles_of(place)
+  match @formulas {
+    :cylinder(cylinder) => cylinder.project(angles)
+  }
+}
+
+// Returns the place that is drawn at a point, or none if the point is off the globe.
+pub fn Chart.unproject(self, point: Point) -> Place? {
+  angles = try match @formulas {
+    :cylinder(cylinder) => cylinder.unproject(point)
+  }
+
+  Place {
+    latitude: globe.from_degrees(angles.latitude.to_degrees()),
+    longitude: globe.meridian(
+      @center.longitude + globe.from_degrees(angles.longitude.to_degrees())
+    ),
+  }
+}
+
+// Returns the stretching at a place that this chart shows.
+pub fn Chart.stretch(self, place: Place) -> Stretch {
+  angles = @angles_of(place)
+  match @formulas {
+    :cylinder(cylinder) => cylinder.stretch(angles)
+  }
+}

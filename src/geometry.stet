@@ -1,0 +1,20 @@
+// What the projections' formulas take and give. The globe has a radius of 1.
+
+// A place in radians. Its longitude is measured from the map's central meridian.
+pub data Angles { latitude: F64, longitude: F64 }
+
+// A point on a flat map, with y pointing up.
+pub data Point { x: F64, y: F64 }
+
+// A tiny circle on the globe is drawn as an ellipse. These are the scales along its two axes.
+pub data Stretch { most: F64, least: F64 }
+
+pub fn Stretch.along_axes(one: F64, other: F64) -> Stretch {
+  Stretch { most: max(one, other), least: min(one, other) }
+}
+
+// Returns the logarithm of how many times too large an area is drawn.
+pub fn Stretch.log_area(self) -> F64 { (@most * @least).ln() }
+
+// Returns the logarithm of how many times longer than wide a circle is drawn.
+pub fn Stretch.log_shape(self) -> F64 { (@most / @least).ln() }
