@@ -2,17 +2,23 @@
 import ./cylinders { Cylinder }
 import ./geometry { Angles, Point, Stretch }
 import ./globe { Place, degree, radians }
+import ./views { View }
 
 pub type Keeps = area | shape | neither
 
 // Maps that score the same are ranked in this order.
-pub table Projection     | title: Str               | keeps: Keeps {
-  mercator               | "Mercator"               | :shape
-  cylindrical_equal_area | "Cylindrical equal-area" | :area
-  equirectangular        | "Equirectangular"        | :neither
+pub table Projection     | title: Str                     | keeps: Keeps {
+  azimuthal_equal_area   | "Lambert azimuthal equal-area" | :area
+  stereographic          | "Stereographic"                | :shape
+  azimuthal_equidistant  | "Azimuthal equidistant"        | :neither
+  orthographic           | "Orthographic"                 | :neither
+  transverse_mercator    | "Transverse Mercator"          | :shape
+  mercator               | "Mercator"                     | :shape
+  cylindrical_equal_area | "Cylindrical equal-area"       | :area
+  equirectangular        | "Equirectangular"              | :neither
 }
 
-type Formulas = cylinder(Cylinder)
+type Formulas = view(View) | cylinder(Cylinder)
 
 pub type Chart {
   pub readonly projection: Projection,
@@ -26,8 +32,14 @@ const highest_parallel = 90 * degree - degree / 1000
 fn standard_parallel(latitude: Int) -> Int { latitude.clamp(-highest_parallel, highest_parallel) }
 
 pub fn Chart.new(projection: Projection, center: Place) -> Chart {
+  latitude = radians(center.latitude)
   parallel = radians(standard_parallel(center.latitude))
   formulas: Formulas = match projection {
+    :azimuthal_equal_area => :view(View.new(:equal_area, latitude))
+    :stereographic => :view(View.new(:stereographic, latitude))
+    :azimuthal_equidistant => :view(View.new(:equidistant, latitude))
+    :orthographic => :view(View.new(:orthographic, latitude))
+    :transverse_mercator => :view(View.new(:transverse_mercator, latitude))
     :mercator => :cylinder(Cylinder.new(:conformal, parallel))
     :cylindrical_equal_area => :cylinder(Cylinder.new(:equal_area, parallel))
     :equirectangular => :cylinder(Cylinder.new(:equidistant, parallel))
@@ -48,6 +60,7 @@ fn Chart.angles_of(self, place: Place) -> Angles {
 pub fn Chart.project(self, place: Place) -> Point? {
   angles = @angles_of(place)
   match @formulas {
+    :view(view) => view.project(angles)
     :cylinder(cylinder) => cylinder.project(angles)
   }
 }
@@ -55,6 +68,7 @@ pub fn Chart.project(self, place: Place) -> Point? {
 // Returns the place that is drawn at a point, or none if the point is off the globe.
 pub fn Chart.unproject(self, point: Point) -> Place? {
   angles = try match @formulas {
+    :view(view) => view.unproject(point)
     :cylinder(cylinder) => cylinder.unproject(point)
   }
 
@@ -70,6 +84,7 @@ pub fn Chart.unproject(self, point: Point) -> Place? {
 pub fn Chart.stretch(self, place: Place) -> Stretch {
   angles = @angles_of(place)
   match @formulas {
+    :view(view) => view.stretch(angles)
     :cylinder(cylinder) => cylinder.stretch(angles)
   }
 }

@@ -34,7 +34,10 @@ test "going back from a place's point finds the place" {
     shown += 1
   }
 
-  expect shown == spread_places().size
+  // The orthographic projection shows only the side that faces us.
+  expect shown == spread_places().count(start => {
+    chart.projection != :orthographic or position(start).dot(position(chart.center)) > 0.0
+  })
 }
 
 test "a point is off the globe, or else is where its place is drawn" {
@@ -117,4 +120,26 @@ test "cylinders match the textbook" {
 
   equal_area = Chart.new(:cylindrical_equal_area, place(30.0, -75.0))
   expect is_drawn_at(equal_area, place(35.0, 80.0), 2.3428242, 0.6623090)
+}
+
+test "views match the textbook" {
+  center = place(40.0, -100.0)
+  (far, near) = (place(-20.0, 100.0), place(30.0, -75.0))
+  expect is_drawn_at(
+    Chart.new(:azimuthal_equal_area, center),
+    far,
+    -4.2339303 / 3.0,
+    4.0257775 / 3.0,
+  )
+  expect is_drawn_at(
+    Chart.new(:azimuthal_equidistant, center),
+    far,
+    -5.8311398 / 3.0,
+    5.5444634 / 3.0,
+  )
+  expect is_drawn_at(Chart.new(:stereographic, center), near, 0.3807224, -0.1263802)
+  expect is_drawn_at(Chart.new(:orthographic, center), place(30.0, -110.0), -0.1503837, -0.1651911)
+
+  transverse = Chart.new(:transverse_mercator, place(0.0, -75.0))
+  expect is_drawn_at(transverse, place(40.5, -73.5), 0.0199077, 0.7070276)
 }

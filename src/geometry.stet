@@ -13,6 +13,8 @@ pub fn Stretch.along_axes(one: F64, other: F64) -> Stretch {
   Stretch { most: max(one, other), least: min(one, other) }
 }
 
+pub fn Stretch.uniform(scale: F64) -> Stretch { Stretch { most: scale, least: scale } }
+
 // Returns the logarithm of how many times too large an area is drawn.
 pub fn Stretch.log_area(self) -> F64 { (@most * @least).ln() }
 
