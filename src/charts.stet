@@ -1,7 +1,9 @@
 // The projections, and a chart, which is one of them set up around a center.
+import ./cones { Cone }
 import ./cylinders { Cylinder }
 import ./geometry { Angles, Point, Stretch }
-import ./globe { Place, degree, radians }
+import ./globe { Place, degree, quarter_turn, radians }
+import ./mollweide
 import ./views { View }
 
 pub type Keeps = area | shape | neither
@@ -12,17 +14,25 @@ pub table Projection     | title: Str                     | keeps: Keeps {
   stereographic          | "Stereographic"                | :shape
   azimuthal_equidistant  | "Azimuthal equidistant"        | :neither
   orthographic           | "Orthographic"                 | :neither
+  albers                 | "Albers equal-area conic"      | :area
+  conformal_conic        | "Lambert conformal conic"      | :shape
+  bonne                  | "Bonne"                        | :area
   transverse_mercator    | "Transverse Mercator"          | :shape
   mercator               | "Mercator"                     | :shape
   cylindrical_equal_area | "Cylindrical equal-area"       | :area
   equirectangular        | "Equirectangular"              | :neither
+  mollweide              | "Mollweide"                    | :area
 }
 
-type Formulas = view(View) | cylinder(Cylinder)
+type Formulas = view(View) | cone(Cone) | cylinder(Cylinder) | mollweide
+
+// How far a cone's two standard parallels are from its center.
+pub type Spread = Int where 0 <= it <= 60 * degree
 
 pub type Chart {
   pub readonly projection: Projection,
   pub readonly center: Place,
+  pub readonly spread: Spread,
   formulas: Formulas,
 }
 
@@ -31,21 +41,27 @@ const highest_parallel = 90 * degree - degree / 1000
 
 fn standard_parallel(latitude: Int) -> Int { latitude.clamp(-highest_parallel, highest_parallel) }
 
-pub fn Chart.new(projection: Projection, center: Place) -> Chart {
+pub fn Chart.new(projection: Projection, center: Place, spread: Spread = 0) -> Chart {
   latitude = radians(center.latitude)
   parallel = radians(standard_parallel(center.latitude))
+  south = radians(standard_parallel(center.latitude - spread))
+  north = radians(standard_parallel(center.latitude + spread))
   formulas: Formulas = match projection {
     :azimuthal_equal_area => :view(View.new(:equal_area, latitude))
     :stereographic => :view(View.new(:stereographic, latitude))
     :azimuthal_equidistant => :view(View.new(:equidistant, latitude))
     :orthographic => :view(View.new(:orthographic, latitude))
+    :albers => :cone(Cone.albers(south, north))
+    :conformal_conic => :cone(Cone.conformal(south, north))
+    :bonne => :cone(Cone.bonne(latitude))
     :transverse_mercator => :view(View.new(:transverse_mercator, latitude))
     :mercator => :cylinder(Cylinder.new(:conformal, parallel))
     :cylindrical_equal_area => :cylinder(Cylinder.new(:equal_area, parallel))
     :equirectangular => :cylinder(Cylinder.new(:equidistant, parallel))
+    :mollweide => :mollweide
   }
 
-  Chart { projection, center, formulas }
+  Chart { projection, center, spread, formulas }
 }
 
 // The formulas only see longitudes from the center, so they can't tell where the date line is.
@@ -61,7 +77,9 @@ pub fn Chart.project(self, place: Place) -> Point? {
   angles = @angles_of(place)
   match @formulas {
     :view(view) => view.project(angles)
+    :cone(cone) => cone.project(angles)
     :cylinder(cylinder) => cylinder.project(angles)
+    :mollweide => mollweide.project(angles)
   }
 }
 
@@ -69,7 +87,9 @@ pub fn Chart.project(self, place: Place) -> Point? {
 pub fn Chart.unproject(self, point: Point) -> Place? {
   angles = try match @formulas {
     :view(view) => view.unproject(point)
+    :cone(cone) => cone.unproject(point)
     :cylinder(cylinder) => cylinder.unproject(point)
+    :mollweide => mollweide.unproject(point)
   }
 
   Place {
@@ -82,9 +102,14 @@ pub fn Chart.unproject(self, point: Point) -> Place? {
 
 // Returns the stretching at a place that this chart shows.
 pub fn Chart.stretch(self, place: Place) -> Stretch {
-  angles = @angles_of(place)
+  // Only a view draws a pole like any other place. Elsewhere the stretching there is infinite or
+  // has no one value, so it's taken from the nearest place.
+  latitude = place.latitude.clamp(1 - quarter_turn, quarter_turn - 1)
+  angles = @angles_of(Place { ..place, latitude })
   match @formulas {
-    :view(view) => view.stretch(angles)
+    :view(view) => view.stretch(@angles_of(place))
+    :cone(cone) => cone.stretch(angles)
     :cylinder(cylinder) => cylinder.stretch(angles)
+    :mollweide => mollweide.stretch(angles)
   }
 }

@@ -1,5 +1,4 @@
 import vectors { Vec3 }
-import ./globe { quarter_turn }
 import ./helpers { place }
 
 // Centers on the equator, in both hemispheres, on the date line and at both poles.
@@ -12,7 +11,9 @@ const centers: List<Place> = [
   place(-90.0, 100.0),
 ]
 
-fn some_chart() -> Chart { Chart.new(each(Projection.all), each(centers)) }
+fn some_chart() -> Chart {
+  Chart.new(each(Projection.all), each(centers), each(0, 20 * degree))
+}
 
 // Places all over the globe, though none on a seam or at a pole.
 fn spread_places() -> List<Place> {
@@ -42,8 +43,10 @@ test "going back from a place's point finds the place" {
 
 test "a point is off the globe, or else is where its place is drawn" {
   chart = some_chart()
+  middle = chart.project(chart.center) else Point { x: 0.0, y: 0.0 }
   for at in 0..41 * 41 {
-    point = Point { x: F64(at % 41 - 20) * 0.171 + 0.01, y: F64(at / 41 - 20) * 0.171 + 0.01 }
+    (x, y) = (F64(at % 41 - 20) * 0.171 + 0.01, F64(at / 41 - 20) * 0.171 + 0.01)
+    point = Point { x: middle.x + x, y: middle.y + y }
     found = chart.unproject(point) else continue
     back = chart.project(found) else panic("{found} isn't drawn")
     expect (back.x - point.x).hypot(back.y - point.y) < 1e-4
@@ -94,10 +97,14 @@ fn check_finite(chart: Chart, at: Place) {
   expect stretch.log_area().is_finite() and stretch.log_shape().is_finite()
 }
 
-test "whatever is drawn has a finite point and stretching" (center: Place, anywhere: Place) {
+test "whatever is drawn has a finite point and stretching" (
+  center: Place,
+  spread: Spread,
+  anywhere: Place,
+) {
   behind = globe.meridian(center.longitude + globe.half_turn)
   for projection in Projection.all {
-    chart = Chart.new(projection, center)
+    chart = Chart.new(projection, center, spread)
     check_finite(chart, anywhere)
     for latitude in [center.latitude, -center.latitude, quarter_turn, -quarter_turn, 0] {
       for longitude in [center.longitude, behind, globe.meridian(behind + quarter_turn)] {
@@ -105,6 +112,11 @@ test "whatever is drawn has a finite point and stretching" (center: Place, anywh
       }
     }
   }
+}
+
+test "a pole that's barely in view has a finite stretching" {
+  chart = Chart.new(:orthographic, Place { latitude: 1, longitude: 0 })
+  check_finite(chart, place(90.0, 180.0))
 }
 
 fn is_drawn_at(chart: Chart, at: Place, x: F64, y: F64) -> Bool {
@@ -142,4 +154,25 @@ test "views match the textbook" {
 
   transverse = Chart.new(:transverse_mercator, place(0.0, -75.0))
   expect is_drawn_at(transverse, place(40.5, -73.5), 0.0199077, 0.7070276)
+}
+
+test "cones match the textbook" {
+  (at, origin) = (place(35.0, -75.0), place(23.0, -96.0))
+  (chart, x, y) = each(
+    (Chart.new(:albers, place(37.5, -96.0), 8 * degree), 0.2952720, 0.2416774),
+    (Chart.new(:conformal_conic, place(39.0, -96.0), 6 * degree), 0.2966785, 0.2462112),
+  )
+  zero = chart.project(origin) else panic("the origin isn't drawn")
+  expect is_drawn_at(chart, at, x, zero.y + y)
+}
+
+test "Mollweide matches the textbook" {
+  chart = Chart.new(:mollweide, place(0.0, -90.0))
+  expect is_drawn_at(chart, place(-50.0, -75.0), 0.1788845, -0.9208758)
+}
+
+test "Bonne on the equator is the sinusoidal projection" {
+  chart = Chart.new(:bonne, place(0.0, 0.0))
+  zero = chart.project(place(0.0, 0.0)) else panic("the origin isn't drawn")
+  expect is_drawn_at(chart, place(60.0, 60.0), radians(30 * degree), zero.y + radians(60 * degree))
 }

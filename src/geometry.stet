@@ -15,6 +15,12 @@ pub fn Stretch.along_axes(one: F64, other: F64) -> Stretch {
 
 pub fn Stretch.uniform(scale: F64) -> Stretch { Stretch { most: scale, least: scale } }
 
+// A step east moves `along` the parallel. A step north moves `across` it, and `shear` along it.
+pub fn Stretch.sheared(along: F64, across: F64, shear: F64) -> Stretch {
+  most = ((along + across).hypot(shear) + (along - across).hypot(shear)) / 2.0
+  Stretch { most, least: along * across / most }
+}
+
 // Returns the logarithm of how many times too large an area is drawn.
 pub fn Stretch.log_area(self) -> F64 { (@most * @least).ln() }
 
