@@ -8,26 +8,29 @@ import ./views { View }
 
 pub type Keeps = area | shape | neither
 
-// Maps that score the same are ranked in this order.
-pub table Projection     | title: Str                     | keeps: Keeps {
-  azimuthal_equal_area   | "Lambert azimuthal equal-area" | :area
-  stereographic          | "Stereographic"                | :shape
-  azimuthal_equidistant  | "Azimuthal equidistant"        | :neither
-  orthographic           | "Orthographic"                 | :neither
-  albers                 | "Albers equal-area conic"      | :area
-  conformal_conic        | "Lambert conformal conic"      | :shape
-  bonne                  | "Bonne"                        | :area
-  transverse_mercator    | "Transverse Mercator"          | :shape
-  mercator               | "Mercator"                     | :shape
-  cylindrical_equal_area | "Cylindrical equal-area"       | :area
-  equirectangular        | "Equirectangular"              | :neither
-  mollweide              | "Mollweide"                    | :area
+// A map with a seam is cut open along the meridian opposite its center. Maps that score the same
+// are ranked in this order.
+pub table Projection     | title: Str                     | keeps: Keeps | has_seam: Bool {
+  azimuthal_equal_area   | "Lambert azimuthal equal-area" | :area        | false
+  stereographic          | "Stereographic"                | :shape       | false
+  azimuthal_equidistant  | "Azimuthal equidistant"        | :neither     | false
+  orthographic           | "Orthographic"                 | :neither     | false
+  albers                 | "Albers equal-area conic"      | :area        | true
+  conformal_conic        | "Lambert conformal conic"      | :shape       | true
+  bonne                  | "Bonne"                        | :area        | true
+  transverse_mercator    | "Transverse Mercator"          | :shape       | false
+  mercator               | "Mercator"                     | :shape       | true
+  cylindrical_equal_area | "Cylindrical equal-area"       | :area        | true
+  equirectangular        | "Equirectangular"              | :neither     | true
+  mollweide              | "Mollweide"                    | :area        | true
 }
 
 type Formulas = view(View) | cone(Cone) | cylinder(Cylinder) | mollweide
 
+pub const widest_spread = 60 * degree
+
 // How far a cone's two standard parallels are from its center.
-pub type Spread = Int where 0 <= it <= 60 * degree
+pub type Spread = Int where 0 <= it <= widest_spread
 
 pub type Chart {
   pub readonly projection: Projection,

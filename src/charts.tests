@@ -1,4 +1,3 @@
-import vectors { Vec3 }
 import ./helpers { place }
 
 // Centers on the equator, in both hemispheres, on the date line and at both poles.
@@ -20,24 +19,19 @@ fn spread_places() -> List<Place> {
   List.filled_by(17 * 24, at => place(F64(at / 24 * 10 - 80) + 1.3, F64(at % 24 * 15) + 6.7))
 }
 
-fn position(place: Place) -> Vec3<F64> {
-  (latitude, longitude) = (radians(place.latitude), radians(place.longitude))
-  vectors.vec3(latitude.cos() * longitude.cos(), latitude.cos() * longitude.sin(), latitude.sin())
-}
-
 test "going back from a place's point finds the place" {
   chart = some_chart()
   var shown = 0
   for start in spread_places() {
     point = chart.project(start) else continue
     back = chart.unproject(point) else panic("{start} came back off the globe")
-    expect (position(back) - position(start)).length() < 1e-7
+    expect (back.position() - start.position()).length() < 1e-7
     shown += 1
   }
 
   // The orthographic projection shows only the side that faces us.
   expect shown == spread_places().count(start => {
-    chart.projection != :orthographic or position(start).dot(position(chart.center)) > 0.0
+    chart.projection != :orthographic or start.position().dot(chart.center.position()) > 0.0
   })
 }
 

@@ -2,6 +2,7 @@
 import ./globe { Place }
 import ./outlines { Ring }
 import ./region { Region }
+import ./survey { Survey }
 
 pub fn place(latitude: F64, longitude: F64) -> Place {
   Place {
@@ -40,4 +41,8 @@ pub fn rings_of(first: GridRing, rest: [GridRing], turn: Int = 0) -> List<Ring> 
       longitude: globe.meridian(corner.column * 24 * globe.degree + turn),
     }),
   })
+}
+
+pub fn survey_of(text: Str) -> Survey {
+  survey.of(outlines.parse(text)) else panic("the region has no area")
 }

@@ -1,0 +1,60 @@
+import ./charts { Projection }
+import ./globe { Longitude, Place }
+import ./helpers { GridRing, box, cap, place, rings_of, survey_of }
+
+test "a small northern part counts for its true area, and not its degrees" {
+  // Mercator draws the northern third of the area four times too large.
+  survey = survey_of(box(-0.005, 0.005, 0.0, 1.0) + box(59.995, 60.005, 0.0, 1.0))
+  found = score(survey, Chart.new(:mercator, place(0.0, 0.0)), :area)
+  expect found.mean_log_area.is_near((4.0).ln() / 3.0, 1e-5)
+  expect found.area_error.is_near((4.0).ln() * (2.0).sqrt() / 3.0, 1e-5)
+  expect found.shape_error == 0.0
+  expect found.overall_error().is_near(found.area_error * (0.9).sqrt(), 1e-8)
+}
+
+test "a hemisphere's scores match the exact integrals" {
+  // With u = (1 + sin latitude) / 2, which is spread evenly by area from 1/2 to 1, the shape error
+  // is -ln u on the first map, and the area error is -2 ln u on the second.
+  ln2 = (2.0).ln()
+  (mean, mean_square) = (1.0 - ln2, 2.0 - 2.0 * ln2 - ln2 * ln2)
+  (north, pole) = (survey_of(cap(0.0)), place(90.0, 0.0))
+  expect score(north, Chart.new(:azimuthal_equal_area, pole), :shape).shape_error
+    .is_near(mean_square.sqrt(), 1e-4)
+
+  // The samples' 64 rows hide the little that the scale varies within each, about 0.03% of this.
+  deviation = 2.0 * (mean_square - mean * mean).sqrt()
+  expect score(north, Chart.new(:stereographic, pole), :area).area_error
+    .is_near(deviation, deviation / 1000.0)
+}
+
+test "a map centered on Greenwich cuts a region on the date line" {
+  survey = survey_of(box(10.0, 20.0, 170.0, 190.0))
+  projection = each(Projection.all.filter(it => it.has_seam))
+  expect judge(survey, Chart.new(projection, place(15.0, 0.0)), :area) is :cut(_)
+  expect judge(survey, Chart.new(projection, place(15.0, 180.0)), :area) is :whole(_)
+}
+
+test "a map can't show a region that reaches where it's infinite, or out of sight" {
+  arctic = survey_of(cap(60.0))
+  expect judge(arctic, Chart.new(:mercator, place(70.0, 0.0)), :area) is :too_large
+  expect judge(arctic, Chart.new(:conformal_conic, place(-70.0, 0.0)), :area) is :too_large
+  expect judge(arctic, Chart.new(:conformal_conic, place(70.0, 0.0)), :area) is :cut(_)
+  expect judge(arctic, Chart.new(:orthographic, place(20.0, 0.0)), :area) is :too_large
+  expect judge(arctic, Chart.new(:stereographic, place(-80.0, 0.0)), :area) is :too_large
+  expect judge(arctic, Chart.new(:azimuthal_equal_area, place(-80.0, 0.0)), :area) is :cut(_)
+}
+
+test "any chart can be judged, and draws all of a region that it's said to show" (
+  first: GridRing,
+  rest: List<GridRing>,
+  center: Place,
+) {
+  set_time_limit(120s)
+  found = survey.of(rings_of(first, rest.first_items(1))) else return
+  for projection in Projection.all {
+    chart = Chart.new(projection, center, found.spread())
+    if judge(found, chart, :area) is not :too_large {
+      expect found.border.all(at => chart.project(at) is not none)
+    }
+  }
+}

@@ -1,0 +1,104 @@
+// All that's worked out about a region once, before any projection is tried.
+import vectors { Vec3 }
+import ./charts { Spread }
+import ./edges { Edge }
+import ./globe { Latitude, Place, degree, half_turn, quarter_turn }
+import ./outlines { Ring }
+import ./region { Region }
+import ./samples { Sample }
+
+pub type Survey {
+  pub readonly region: Region,
+  pub readonly samples: List<Sample>,
+  pub readonly area: F64,            // on a globe of radius 1
+  pub readonly border: List<Place>,  // along the outlines, at most a degree apart
+  border_positions: List<Vec3<F64>>,
+}
+
+fn border_of(rings: [Ring]) -> List<Place> {
+  var border = List<Place>()
+  for number, ring in rings {
+    if ring.is_hole { continue }
+
+    for at, corner in ring.corners {
+      border.push(corner)
+      edge = Edge.between(corner, ring.corners[(at + 1) % ring.corners.size], number)
+      rise = edge.east_latitude - edge.west_latitude
+      steps = max(edge.span.width, rise.abs()).ceil_div(degree)
+      for step in 1..steps {
+        border.push(Place {
+          latitude: edge.west_latitude + rise * step / steps,
+          longitude: edge.span.meridian_at(edge.span.width * step / steps),
+        })
+      }
+    }
+  }
+
+  border
+}
+
+// Returns none if the rings enclose no area.
+pub fn of(rings: [Ring]) -> Survey? {
+  region = Region.new(rings)
+  found = samples.of(region, rings)
+  if found.is_empty() { return none }
+
+  border = border_of(rings)
+  Survey {
+    region,
+    area: found.sum(sample => sample.area),
+    samples: found,
+    border_positions: border.map(place => place.position()),
+    border,
+  }
+}
+
+// Returns the mean of `value` over the region, weighted by true area.
+pub fn Survey.mean(self, value: fn(Place) -> F64) -> F64 {
+  @samples.sum(sample => sample.area * value(sample.place)) / @area
+}
+
+// Returns the place at the region's mean latitude, halfway along its span.
+pub fn Survey.middle(self) -> Place {
+  Place {
+    latitude: globe.from_degrees(@mean(place => globe.degrees(place.latitude))),
+    longitude: @region.span.middle(),
+  }
+}
+
+// Returns the place above the region's center of mass, which is a pole for a polar cap.
+pub fn Survey.centroid(self) -> Place {
+  x = @mean(place => place.position().x)
+  y = @mean(place => place.position().y)
+  z = @mean(place => place.position().z)
+  Place {
+    latitude: globe.from_degrees(z.atan2(x.hypot(y)).to_degrees()),
+    longitude: globe.meridian(globe.from_degrees(y.atan2(x).to_degrees())),
+  }
+}
+
+// A cone's error grows with the square of the distance from its center, so it's least when the
+// standard parallels are one standard deviation away.
+pub fn Survey.spread(self) -> Spread {
+  middle = @middle().latitude
+  deviation = @mean(place => globe.degrees(place.latitude - middle).powi(2)).sqrt()
+  min(globe.from_degrees(deviation), charts.widest_spread)
+}
+
+pub fn Survey.reaches_pole(self, pole: Latitude) -> Bool {
+  require pole.abs() == quarter_turn
+
+  @region.contains(Place { latitude: pole, longitude: 0 })
+    or @border.any(place => place.latitude == pole)
+}
+
+// Returns whether all of the region is less than this many degrees from `center`.
+pub fn Survey.is_within(self, degrees: F64, center: Place) -> Bool {
+  opposite = Place {
+    latitude: -center.latitude,
+    longitude: globe.meridian(center.longitude + half_turn),
+  }
+
+  (toward, least) = (center.position(), degrees.to_radians().cos())
+  not @region.contains(opposite) and @border_positions.all(position => position.dot(toward) > least)
+}
