@@ -58,6 +58,12 @@ pub fn Survey.mean(self, value: fn(Place) -> F64) -> F64 {
   @samples.sum(sample => sample.area * value(sample.place)) / @area
 }
 
+// Returns the latitudes of the southernmost and northernmost samples.
+pub fn Survey.latitudes(self) -> (Latitude, Latitude) {
+  sorted = @samples.map(sample => sample.place.latitude).sorted()
+  (sorted[0], sorted[sorted.size - 1])
+}
+
 // Returns the place at the region's mean latitude, halfway along its span.
 pub fn Survey.middle(self) -> Place {
   Place {

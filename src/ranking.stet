@@ -1,0 +1,112 @@
+// Finds the best center for each projection, and ranks the results.
+import parallel
+import ./charts { Chart, Projection }
+import ./globe { Latitude, Place }
+import ./scores { Favor, Verdict }
+import ./survey { Survey }
+
+pub data Entry { chart: Chart, verdict: Verdict }
+
+// Less is fairer. No score makes up for cutting the region.
+fn Entry.unfairness(self) -> (Int, Int) {
+  match @verdict {
+    :whole(score) => (0, score.billionths)
+    :cut(score) => (1, score.billionths)
+    :too_large => (2, 0)
+  }
+}
+
+// Says, apart from `unfairness`, when the editor would be wrong to choose `chosen` over `other`.
+spec fn is_beaten(chosen: Verdict, other: Verdict) -> Bool {
+  match (chosen, other) {
+    (:whole(ours), :whole(theirs)) | (:cut(ours), :cut(theirs)) =>
+      theirs.billionths < ours.billionths
+    (:cut(_), :whole(_)) | (:too_large, :whole(_)) | (:too_large, :cut(_)) => true
+    else => false
+  }
+}
+
+// Returns whether `rival` took the place of `best`. It has to be fairer, and not just as fair.
+fn challenge(edit best: Entry, take rival: Entry) -> Bool {
+  claim result == is_beaten((old best).verdict, (old rival).verdict)
+  claim identical(best, if result { old rival } else { old best })
+
+  if rival.unfairness() >= best.unfairness() { return false }
+  best = rival
+  true
+}
+
+spec fn is_fairest_first(entries: [Entry]) -> Bool {
+  every above in 0..entries.size {
+    every below in above..entries.size {
+      not is_beaten(entries[above].verdict, entries[below].verdict)
+    }
+  }
+}
+
+fn ranked(take entries: List<Entry>) -> List<Entry> {
+  claim is_permutation(result, old entries)
+  claim is_fairest_first(result)
+
+  entries.sort_by(entry => entry.unfairness())
+  entries
+}
+
+// Returns centers all over the region's ranges of latitude and longitude.
+fn starting_centers(survey: Survey, south: Latitude, north: Latitude) -> List<Place> {
+  span = survey.region.span
+  var centers = List<Place>()
+
+  // The middle meridian is first, so that it's kept by a projection to which all are the same.
+  for eighths in [0, -1, 1, -2, 2, -3, 3, 4] {
+    longitude = globe.meridian(span.middle() + span.width * eighths / 8)
+    for quarters in 0..=4 {
+      centers.push(Place { latitude: south + (north - south) * quarters / 4, longitude })
+    }
+  }
+
+  centers + [survey.centroid()]
+}
+
+// The search halves its steps this many times, down to a 4,000th of the region's size.
+const halvings = 10
+
+// Takes the best of the starting centers, and then walks from it for as long as that helps.
+fn best_center(survey: Survey, projection: Projection, favor: Favor) -> Entry {
+  spread = survey.spread()
+  (south, north) = survey.latitudes()
+  var best = try_center(survey, Chart.new(projection, survey.middle(), spread), favor)
+  for center in starting_centers(survey, south, north) {
+    _ = challenge(edit best, try_center(survey, Chart.new(projection, center, spread), favor))
+  }
+
+  (height, width) = (north - south, survey.region.span.width)
+  for halving in 0..=halvings {
+    rise = max(height, width / 4) / (4 << halving)
+    run = max(width, height / 4) / (4 << halving)
+    var has_moved = true
+    while has_moved {
+      has_moved = false
+      for (up, right) in [(rise, 0), (-rise, 0), (0, run), (0, -run)] {
+        from = best.chart.center
+        latitude = Latitude.of(from.latitude + up) else continue
+        center = Place { latitude, longitude: globe.meridian(from.longitude + right) }
+        rival = try_center(survey, Chart.new(projection, center, spread), favor)
+        if challenge(edit best, rival) { has_moved = true }
+      }
+    }
+  }
+
+  best
+}
+
+fn try_center(survey: Survey, chart: Chart, favor: Favor) -> Entry {
+  Entry { chart, verdict: scores.judge(survey, chart, favor) }
+}
+
+// Returns every projection at its best center, with the fairest first.
+pub fn rank(survey: Survey, favor: Favor) -> List<Entry> {
+  claim result.size == Projection.all.size and is_fairest_first(result)
+
+  ranked(parallel.map(Projection.all, projection => best_center(survey, projection, favor)))
+}

@@ -1,0 +1,55 @@
+import ./globe { degree }
+import ./helpers { box, cap, place, survey_of }
+
+fn winner(text: Str, favor: Favor) -> Chart { rank(survey_of(text), favor)[0].chart }
+
+test "a polar cap gets an azimuthal map, centered on its pole" {
+  set_time_limit(120s)
+  (favor, projection) =
+    each((Favor.area, Projection.azimuthal_equal_area), (Favor.shape, Projection.stereographic))
+  chart = winner(cap(-65.0), favor)
+  expect chart.projection == projection
+  expect chart.center.latitude < -89_900_000
+}
+
+test "long regions get the maps that the textbooks advise" {
+  set_time_limit(120s)
+  wide = box(35.0, 50.0, -125.0, -65.0)
+  expect winner(wide, :area).projection == :albers
+  expect winner(wide, :shape).projection == :conformal_conic
+  expect winner(box(-55.0, -18.0, -74.0, -68.0), :shape).projection == :transverse_mercator
+}
+
+test "a region on the date line is ranked as it would be anywhere else, and is never cut" {
+  set_time_limit(120s)
+  home = rank(survey_of(box(40.0, 60.0, -30.0, -5.0) + box(35.0, 45.0, 5.0, 20.0)), :area)
+  away = rank(survey_of(box(40.0, 60.0, 150.0, 175.0) + box(35.0, 45.0, -175.0, -160.0)), :area)
+  expect away.all(entry => entry.verdict is :whole(_))
+  expect Set.of(away.map(entry => entry.chart.projection)) == Set.of(Projection.all)
+  for at, entry in away {
+    expect entry.chart.projection == home[at].chart.projection
+    expect entry.unfairness() == home[at].unfairness()
+    expect globe.offset(-180 * degree, entry.chart.center.longitude).abs() < 20 * degree
+  }
+}
+
+test "a belt round the globe is whole only on azimuthal maps, which then come first" {
+  set_time_limit(120s)
+  entries = rank(survey_of(box(-10.0, 10.0, -180.0, 180.0)), :area)
+  expect entries[..3].all(
+    entry => entry.verdict is :whole(_) and not entry.chart.projection.has_seam
+  )
+  expect entries[3..].all(entry => entry.verdict is not :whole(_))
+}
+
+test "no center on a fine grid beats the search" {
+  set_time_limit(120s)
+  lopsided = survey_of("outline\n10 150\n15 -140\n25 -140\n25 165\n65 170\n60 150")
+  projection = each(Projection.all)
+  best = best_center(lopsided, projection, :area)
+  for at in 0..15 * 15 {
+    center = place(F64(at / 15 * 5), F64(at % 15 * 5 + 150))
+    rival = try_center(lopsided, Chart.new(projection, center, lopsided.spread()), :area)
+    expect best.unfairness() <= rival.unfairness()
+  }
+}
