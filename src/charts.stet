@@ -44,18 +44,22 @@ const highest_parallel = 90 * degree - degree / 1000
 
 fn standard_parallel(latitude: Int) -> Int { latitude.clamp(-highest_parallel, highest_parallel) }
 
+// Returns those of a cone, the southern one first.
+pub fn standard_parallels(center: Place, spread: Spread) -> (Int, Int) {
+  (standard_parallel(center.latitude - spread), standard_parallel(center.latitude + spread))
+}
+
 pub fn Chart.new(projection: Projection, center: Place, spread: Spread = 0) -> Chart {
   latitude = radians(center.latitude)
   parallel = radians(standard_parallel(center.latitude))
-  south = radians(standard_parallel(center.latitude - spread))
-  north = radians(standard_parallel(center.latitude + spread))
+  (south, north) = standard_parallels(center, spread)
   formulas: Formulas = match projection {
     :azimuthal_equal_area => :view(View.new(:equal_area, latitude))
     :stereographic => :view(View.new(:stereographic, latitude))
     :azimuthal_equidistant => :view(View.new(:equidistant, latitude))
     :orthographic => :view(View.new(:orthographic, latitude))
-    :albers => :cone(Cone.albers(south, north))
-    :conformal_conic => :cone(Cone.conformal(south, north))
+    :albers => :cone(Cone.albers(radians(south), radians(north)))
+    :conformal_conic => :cone(Cone.conformal(radians(south), radians(north)))
     :bonne => :cone(Cone.bonne(latitude))
     :transverse_mercator => :view(View.new(:transverse_mercator, latitude))
     :mercator => :cylinder(Cylinder.new(:conformal, parallel))

@@ -3,5 +3,6 @@
 set -e
 
 printf 'outline\n30 160\n30 -160\n60 -160\n60 160\n' > pacific
-"$PROGRAM" pacific | grep -q '1 ring'
+"$PROGRAM" pacific --favor area > out
+grep -q '^Fairest: ' out
 "$PROGRAM" --help | grep -q usage
