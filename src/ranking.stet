@@ -97,7 +97,11 @@ fn best_center(survey: Survey, projection: Projection, favor: Favor) -> Entry {
     }
   }
 
-  best
+  // Some projections are the same for any latitude, which may then have been left far off.
+  level = Place { ..best.chart.center, latitude: survey.middle().latitude }
+  var plainest = try_center(survey, Chart.new(projection, level, spread), favor)
+  _ = challenge(edit plainest, best)
+  plainest
 }
 
 fn try_center(survey: Survey, chart: Chart, favor: Favor) -> Entry {

@@ -53,3 +53,9 @@ test "no center on a fine grid beats the search" {
     expect best.unfairness() <= rival.unfairness()
   }
 }
+
+test "a center whose latitude makes no difference is level with the region" {
+  wedge = survey_of("outline\n40 0\n70 0\n70 100")
+  best = best_center(wedge, each(:transverse_mercator, :mollweide, :mercator), :area)
+  expect best.chart.center.latitude == wedge.middle().latitude
+}
