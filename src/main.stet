@@ -1,9 +1,11 @@
-// The command: reads the outlines, and prints the ranking.
+// The command: reads the outlines, saves the maps, and prints the ranking.
 import cli
 import io
 import system
+import ./atlas { Atlas }
+import ./frames { Width }
 import ./outlines
-import ./ranking
+import ./rasters { Counts }
 import ./report
 import ./scores { Favor }
 import ./survey { Survey }
@@ -12,9 +14,14 @@ import ./survey { Survey }
 data Options {
   outlines: cli.File,  // the region's outlines, in latitude and longitude
   favor: Favor,        // what matters more
+  out: cli.File?,      // the folder for the pictures, if not maps
+  width: Width = 800,  // of each PPM picture, in pixels
+  globe: Bool,         // show the whole globe in the PPM pictures
 }
 
-Options is cli.Cli { outlines as "OUTLINES", favor as "--favor" }
+Options is cli.Cli {
+  outlines as "OUTLINES", favor as "--favor", out as "-o --out FOLDER"
+}
 
 // The ways that a run can fail. Each one holds the message for the user.
 type Failure = bad_input(Text) | write_failed(Text)
@@ -30,13 +37,38 @@ fn read_survey(file: cli.File) -> Survey {
   )
 }
 
+// The files can be made again, so they aren't synced.
+fn save(folder: Path, name: Str, contents: [u8], input: cli.File) {
+  path: Path = "{folder}/{name}"
+  {
+    io.make_folders(folder, durable: false)
+    if io.is_same_file(path, input.path()) {
+      fail Failure.write_failed("{input.text()}: a picture would replace these outlines")
+    }
+
+    io.save(path, contents, durable: false)
+  } catch io.Error(e) {
+    fail Failure.write_failed(e.unquoted())
+  }
+}
+
 fn run(options: Options) {
-  region = read_survey(options.outlines)
-  entries = ranking.rank(region, options.favor)
+  atlas = Atlas.new(read_survey(options.outlines), options.favor)
+  folder: Path = if options.out is some(named) { named.path() } else { "maps" }
+
+  var saved = List<(Text, Counts)>()
+  for entry in atlas.entries {
+    picture = atlas.draw(entry, if options.globe { :whole_globe } else { :close_up }, options.width)
+    name = "{entry.chart.projection.name.replace("_", "-")}.ppm"
+    save(folder, name, picture.ppm(), options.outlines)
+    saved.push((name, picture.counts))
+  }
+
   sections = [
-    "The region is {report.summary(region, options.favor)}.\n",
-    report.ranking_table(entries),
-    "{report.advice(entries).join("\n")}\n",
+    "The region is {report.summary(atlas.survey, atlas.favor)}.\n",
+    report.ranking_table(atlas.entries),
+    report.pixel_table(saved),
+    "{report.advice(atlas.entries).join("\n")}\n",
   ]
   io.write_stdout(sections.join("\n")) catch e { fail Failure.write_failed(e.unquoted()) }
 }

@@ -1,5 +1,5 @@
 // These tests run the real main on a simulated machine.
-import server/scenarios { CommandResult, run_command }
+import server/scenarios { CommandResult, read_file_bytes, run_command, write_file }
 
 fn with_tool(scene: fn()) {
   scenarios.run(
@@ -17,8 +17,41 @@ fn with_tool(scene: fn()) {
 test "the winner depends on what matters more" with scenarios {
   set_time_limit(120s)
   with_tool(() => {
-    expect run_command("pacific --favor area").stdout.contains("Fairest: Albers")
-    expect run_command("pacific --favor shape").stdout.contains("Fairest: Lambert conformal")
+    expect run_command("pacific --favor area --width 16").stdout.contains("Fairest: Albers")
+    expect run_command("pacific --favor shape --width 16").stdout
+      .contains("Fairest: Lambert conformal")
+  })
+}
+
+test "each projection's picture is saved, and its printed counts match it" with scenarios {
+  set_time_limit(120s)
+  with_tool(() => {
+    printed = run_command("pacific --favor area --width 40 --globe -o atlas/new").stdout
+    rows = printed.lines().filter(line => line.contains(".ppm"))
+    expect rows.size == 12
+    for row in rows {
+      words = row.words().list()
+      counts = words[1..].filter_map(word => word.replace(",", "").to_int())
+      expect counts.size == 3 and counts.sum() == 40 * 30
+
+      file = read_file_bytes("atlas/new/{words[0]}") else panic("{words[0]} wasn't saved")
+      body = file.strip_prefix("P6\n40 30\n255\n") else panic("{words[0]} has a bad header")
+      expect body.size == 40 * 30 * 3
+      expect body.chunks(3).filter(rgb => rgb == [28, 34, 48]).size == counts[2]
+    }
+  })
+}
+
+test "a picture that can't be saved is an error, and never replaces the outlines" with scenarios {
+  set_time_limit(120s)
+  with_tool(() => {
+    expect run_command("pacific --favor area --width 16 -o flat").exit_code == 3
+
+    write_file("bonne.ppm", "outline\n0 0\n0 1\n1 1")
+    expect run_command("bonne.ppm --favor area --width 16 -o .") == CommandResult {
+      exit_code: 3,
+      stderr: "fairmap: bonne.ppm: a picture would replace these outlines\n",
+    }
   })
 }
 
@@ -35,5 +68,6 @@ test "bad input is refused" with scenarios {
       == refusal("flat: the outlines enclose no area (each edge goes the short way round)")
     expect run_command("pacific").exit_code == 2
     expect run_command("pacific --favor size").exit_code == 2
+    expect run_command("pacific --favor area --width 15").exit_code == 2
   })
 }

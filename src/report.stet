@@ -1,6 +1,7 @@
 // Words the ranking for the editor.
 import ./charts { Chart }
 import ./ranking { Entry }
+import ./rasters { Counts }
 import ./scores { Favor }
 import ./survey { Survey }
 import ./globe
@@ -67,7 +68,7 @@ pub const cut_remark = "cuts the region"
 pub const too_large_remark = "can't show the whole region"
 
 fn row(rank: Str, title: Str, numbers: [Text], rest: Str) -> Text {
-  columns = numbers.map(number => " {number.pad_start(8)}").join("")
+  columns = numbers.map(number => " {number.pad_start(10)}").join("")
   "{rank.pad_start(2)}  {title.pad_end(28)}{columns}  {rest}\n"
 }
 
@@ -83,6 +84,17 @@ pub fn ranking_table(entries: [Entry]) -> Text {
       }
       :too_large => row("-", title, ["-", "-", "-"], too_large_remark)
     })
+  }
+
+  text
+}
+
+// Lists each picture's file, with its pixels.
+pub fn pixel_table(pictures: [(Text, Counts)]) -> Text {
+  var text = row("", "Picture", ["Inside", "Outside", "Off globe"], "").trim_end() + "\n"
+  for (name, counts) in pictures {
+    numbers = [counts.inside, counts.outside, counts.off_globe].map(count => count.with_commas())
+    text.add(row("", name, numbers, "").trim_end() + "\n")
   }
 
   text

@@ -27,10 +27,10 @@ test "cut maps are marked, and one that stretches less than the winner is mentio
     Entry { chart: Chart.new(:mercator, center), verdict: :too_large },
   ]
   expect ranking_table(entries).lines() == [
-    " #  Projection                      Score     Area    Shape  Center",
-    " 1  Stereographic                   2.53%    2.02%    3.05%  80.00°N 0.00°E",
-    " 2  Bonne                           2.12%    2.02%    3.05%  80.00°N 0.00°E (cuts the region)",
-    " -  Mercator                            -        -        -  can't show the whole region",
+    " #  Projection                        Score       Area      Shape  Center",
+    " 1  Stereographic                     2.53%      2.02%      3.05%  80.00°N 0.00°E",
+    " 2  Bonne                             2.12%      2.02%      3.05%  80.00°N 0.00°E (cuts the region)",
+    " -  Mercator                              -          -          -  can't show the whole region",
   ]
   expect advice(entries) == [
     "Fairest: Stereographic, at 80.00°N 0.00°E.",

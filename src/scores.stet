@@ -41,6 +41,13 @@ pub fn score(survey: Survey, chart: Chart, favor: Favor) -> Score {
 // A chart shows the region in one piece, or cuts it open, or can't show all of it.
 pub type Verdict = whole(Score) | cut(Score) | too_large
 
+pub fn Verdict.score(self) -> Score? {
+  match self {
+    :whole(found) | :cut(found) => found
+    :too_large => none
+  }
+}
+
 // These are in degrees. They leave a margin for what lies between two places of the border.
 const horizon = 89.9
 const far_side = 179.0

@@ -1,0 +1,63 @@
+// The ranked maps of one region, drawn in one style.
+import ./frames { Frame, Width }
+import ./globe { degree }
+import ./pictures { Picture }
+import ./ranking { Entry }
+import ./rasters { Raster }
+import ./scores { Favor }
+import ./survey { Survey }
+import ./tints { Scale }
+
+pub type Atlas {
+  pub readonly survey: Survey,
+  pub readonly favor: Favor,
+  pub readonly entries: List<Entry>,  // the fairest first
+  pub readonly scale: Scale,
+  pub readonly square: Int,  // the side of a close-up's squares, as an angle
+}
+
+pub type Zoom = close_up | whole_globe
+
+pub const globe_square = 15 * degree
+
+// Returns a round angle that fits about 20 times across a frame, or more for a wide one.
+fn square_for(frame: Frame) -> Int {
+  wanted = globe.from_degrees((frame.pixel_size * F64(frame.width) / 24.0).to_degrees())
+  for power in 0..=6 {
+    for digit in [1, 2, 5] {
+      if digit * (10).pow(power) >= wanted { return digit * (10).pow(power) }
+    }
+  }
+
+  if wanted <= 10 * degree { 10 * degree } else { globe_square }
+}
+
+pub fn Atlas.new(take survey: Survey, favor: Favor) -> Atlas {
+  entries = ranking.rank(survey, favor)
+  best = entries[0].verdict.score() else panic("some projections can show any region")
+  square = square_for(frames.close_up(entries[0].chart, survey, 800))
+  Atlas { survey, favor, entries, scale: Scale.new(favor, best.overall_error()), square }
+}
+
+// A chart that can't show the whole region has no close-up, so it always shows the globe.
+pub fn Atlas.draw(self, entry: Entry, zoom: Zoom, width: Width) -> Picture {
+  (chart, score) = (entry.chart, entry.verdict.score())
+  (frame, square) = if zoom == :close_up and score is not none {
+    (frames.close_up(chart, @survey, width), @square)
+  } else {
+    (frames.whole_globe(chart, width), globe_square)
+  }
+
+  raster = Raster.new(chart, @survey.region, frame)
+  mean_log_area = score?.mean_log_area else 0.0
+  var picture =
+    pictures.paint(raster, square, place => { @scale.tint(chart.stretch(place), mean_log_area) })
+
+  for place in @survey.border {
+    if chart.project(place) is some(point) and frame.pixel_at(point) is some((column, row)) {
+      picture.mark_speck(raster, column, row)
+    }
+  }
+
+  picture
+}
