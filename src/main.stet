@@ -8,6 +8,7 @@ import ./outlines
 import ./rasters { Counts }
 import ./report
 import ./scores { Favor }
+import ./sheet
 import ./survey { Survey }
 
 // Ranks map projections by how little they stretch a region.
@@ -22,6 +23,8 @@ data Options {
 Options is cli.Cli {
   outlines as "OUTLINES", favor as "--favor", out as "-o --out FOLDER"
 }
+
+const sheet_name = "ranking.svg"
 
 // The ways that a run can fail. Each one holds the message for the user.
 type Failure = bad_input(Text) | write_failed(Text)
@@ -64,11 +67,13 @@ fn run(options: Options) {
     saved.push((name, picture.counts))
   }
 
+  save(folder, sheet_name, sheet.svg(atlas, options.outlines.text()), options.outlines)
+
   sections = [
     "The region is {report.summary(atlas.survey, atlas.favor)}.\n",
     report.ranking_table(atlas.entries),
     report.pixel_table(saved),
-    "{report.advice(atlas.entries).join("\n")}\n",
+    "{report.advice(atlas.entries).join("\n")}\nAll the maps are side by side in {sheet_name}.\n",
   ]
   io.write_stdout(sections.join("\n")) catch e { fail Failure.write_failed(e.unquoted()) }
 }
