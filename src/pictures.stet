@@ -33,6 +33,7 @@ pub fn paint(raster: Raster, square: Int, tint_at: pure fn(Place) -> Tint) -> Pi
     match raster.pixels[at] {
       :off_globe => off_globe_color
       :inside(_) if has_neighbor(raster, column, row, pixel => pixel is :outside(_)) => ink
+      :outside(_) if has_neighbor(raster, column, row, pixel => pixel is :inside(_)) => ink
       :inside(place) => tint_at(place).color(is_dark_square(place, square), true)
       :outside(place) => tint_at(place).color(is_dark_square(place, square), false)
     }

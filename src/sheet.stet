@@ -19,7 +19,7 @@ const card_height = map_height + globe_width * 3 / 4
 // A map has this many pixels to each of the sheet's, so that its lines look smooth.
 const fineness = 2
 
-// Returns the picture's rows as level strokes, one pixel thick, in a path for each color.
+// Returns the picture's rows as level strokes, in a path for each color.
 fn strokes(picture: Picture) -> Map<u32, (Color, Text)> {
   var paths = Map<u32, (Color, Text)>()
   for row in 0..picture.height {
@@ -39,11 +39,14 @@ fn strokes(picture: Picture) -> Map<u32, (Color, Text)> {
 
 fn placed(picture: Picture, x: Int, y: Int) -> Html {
   var paths = List<Html>()
-  for _, (color, path) in strokes(picture) { paths.push("<path stroke='{color}' d='{path}'/>") }
+  for (color, path) in strokes(picture).values().sorted_by(((color, _)) => color == pictures.ink) {
+    paths.push("<path stroke='{color}' d='{path}'/>")
+  }
 
-  // A stroke is centered on its line, so the lines move down to the middles of their rows.
+  // A stroke is centered on its line, so the lines move down to the middles of their rows. Strokes
+  // overlap, with the ink on top, or a viewer would let the paper show between the rows.
   scale = 1.0 / F64(fineness)
-  "<g transform='translate({x} {y}) scale({scale}) translate(0 0.5)' fill='none'>{paths}</g>"
+  "<g transform='translate({x} {y}) scale({scale}) translate(0 0.5)' stroke-width='2'>{paths}</g>"
 }
 
 fn label(x: Int, y: Int, size: Int, text: Str, is_bold: Bool = false) -> Html {

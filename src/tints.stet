@@ -58,10 +58,10 @@ pub fn Tint.color(self, is_dark_square: Bool, is_inside: Bool) -> Color {
   (lightness, chroma) = if is_inside {
     (0.99 - 0.44 * share, 0.18 * share.pow(0.8))
   } else {
-    (0.88 - 0.17 * share, 0.075 * share)
+    (0.90 - 0.16 * share, 0.065 * share)
   }
 
   hue = @fault.hue.to_radians()
-  shade = if not is_dark_square { 0.0 } else if is_inside { 0.055 } else { 0.035 }
+  shade = if not is_dark_square { 0.0 } else if is_inside { 0.075 } else { 0.055 }
   colors.oklab(lightness - shade, chroma * hue.cos(), chroma * hue.sin())
 }
