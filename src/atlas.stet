@@ -8,19 +8,26 @@ import ./scores { Favor }
 import ./survey { Survey }
 import ./tints { Scale }
 
+// `square` is the side of a checker square, as an angle.
+pub data Style { square: Int, scale: Scale }
+
 pub type Atlas {
   pub readonly survey: Survey,
   pub readonly favor: Favor,
   pub readonly entries: List<Entry>,  // the fairest first
-  pub readonly scale: Scale,
-  pub readonly square: Int,  // the side of a close-up's squares, as an angle
+  pub readonly close_up_style: Style,
+  pub readonly globe_style: Style,
 }
 
 pub type Zoom = close_up | whole_globe
 
-pub const globe_square = 15 * degree
+const globe_square = 15 * degree
 
-// Returns a round angle that fits about 20 times across a frame, or more for a wide one.
+// A small region's scale would give nearly all of the globe the deepest tint, so the globes have
+// their own, as if for a continent with this error.
+const globe_error = 0.05
+
+// Returns a round angle, of which up to about 24 fit across the frame.
 fn square_for(frame: Frame) -> Int {
   wanted = globe.from_degrees((frame.pixel_size * F64(frame.width) / 24.0).to_degrees())
   for power in 0..=6 {
@@ -36,22 +43,29 @@ pub fn Atlas.new(take survey: Survey, favor: Favor) -> Atlas {
   entries = ranking.rank(survey, favor)
   best = entries[0].verdict.score() else panic("some projections can show any region")
   square = square_for(frames.close_up(entries[0].chart, survey, 800))
-  Atlas { survey, favor, entries, scale: Scale.new(favor, best.overall_error()), square }
+  Atlas {
+    survey,
+    favor,
+    entries,
+    close_up_style: Style { square, scale: Scale.new(favor, best.overall_error()) },
+    globe_style: Style { square: globe_square, scale: Scale.new(favor, globe_error) },
+  }
 }
 
 // A chart that can't show the whole region has no close-up, so it always shows the globe.
 pub fn Atlas.draw(self, entry: Entry, zoom: Zoom, width: Width) -> Picture {
   (chart, score) = (entry.chart, entry.verdict.score())
-  (frame, square) = if zoom == :close_up and score is not none {
-    (frames.close_up(chart, @survey, width), @square)
+  (frame, style) = if zoom == :close_up and score is not none {
+    (frames.close_up(chart, @survey, width), @close_up_style)
   } else {
-    (frames.whole_globe(chart, width), globe_square)
+    (frames.whole_globe(chart, width), @globe_style)
   }
 
   raster = Raster.new(chart, @survey.region, frame)
   mean_log_area = score?.mean_log_area else 0.0
-  var picture =
-    pictures.paint(raster, square, place => { @scale.tint(chart.stretch(place), mean_log_area) })
+  var picture = pictures.paint(raster, style.square, place => {
+    style.scale.tint(chart.stretch(place), mean_log_area)
+  })
 
   for place in @survey.border {
     if chart.project(place) is some(point) and frame.pixel_at(point) is some((column, row)) {

@@ -61,3 +61,8 @@ test "extreme regions can be ranked and drawn" {
     )
   )
 }
+
+test "a small region's globe isn't all one tint" {
+  atlas = Atlas.new(survey_of(box(10.0, 11.0, 10.0, 11.0)), :area)
+  expect Set.of(atlas.draw(atlas.entries[0], :whole_globe, 64).colors.map(it => it.rgba)).size > 10
+}

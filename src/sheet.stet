@@ -1,7 +1,7 @@
 // Lays out all the maps on one SVG sheet, in order of rank.
 import colors { Color }
 import markup
-import ./atlas { Atlas, globe_square }
+import ./atlas { Atlas }
 import ./pictures { Picture }
 import ./ranking { Entry }
 import ./report { percent }
@@ -10,7 +10,7 @@ import ./globe
 
 const columns = 3
 const margin = 32
-const header_height = 196
+const header_height = 212
 const map_width = 420
 const map_height = map_width * 3 / 4
 const globe_width = 152
@@ -92,6 +92,7 @@ fn card(atlas: Atlas, at: Int) -> Html {
 
 fn legend(atlas: Atlas) -> Html {
   swatch = 56
+  right = (tints.deepest + 1) * swatch + 10
   var parts = List<Html>()
   for row, fault in Fault.all {
     y = row * 20
@@ -100,20 +101,24 @@ fn legend(atlas: Atlas) -> Html {
       parts.push("<rect x='{depth * swatch}' y='{y}' width='{swatch}' height='18' fill='{color}'/>")
     }
 
-    parts.push(label((tints.deepest + 1) * swatch + 10, y + 14, 12, fault.label))
+    parts.push(label(right, y + 14, 12, fault.label))
   }
 
-  for at, step in atlas.scale.steps {
-    text =
-      label((at + 1) * swatch, 74, 11, "{(step.expm1() * 100.0).round_to(9).without_exponent()}%")
-    parts.push("<g text-anchor='middle'>{text}</g>")
+  for row, (style, maps) in [(atlas.close_up_style, "close-ups"), (atlas.globe_style, "globes")] {
+    y = 74 + row * 16
+    for at, step in style.scale.steps {
+      amount = (step.expm1() * 100.0).round_to(9).without_exponent()
+      text = label((at + 1) * swatch, y, 11, "{amount}%")
+      parts.push("<g text-anchor='middle'>{text}</g>")
+    }
+
+    side = globe.degrees(style.square).without_exponent()
+    parts.push(label(right, y, 12, "on the {maps}, whose squares are {side}°"))
   }
 
-  squares = globe.degrees(atlas.square).without_exponent()
   notes = [
     "The tint is the local error, with area and shape blended as they are in the score.",
     "A score is that error's root mean square over the region, by true area. Lower is fairer.",
-    "Squares are {squares}° in the close-ups, and {globe.degrees(globe_square)}° on the globes.",
   ]
   for row, note in notes { parts.push(label(700, row * 20 + 14, 12, note)) }
 

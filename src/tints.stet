@@ -14,8 +14,8 @@ pub const deepest = 8
 pub type Depth = Int where 0 <= it <= deepest
 pub data Tint { fault: Fault, depth: Depth }
 
-// A tint's depth is the number of `steps` that its error reaches. All of a run's maps share one
-// scale, so that they can be compared by eye.
+// A tint's depth is the number of `steps` that its error reaches. Maps that share a scale can be
+// compared by eye.
 pub type Scale { favor: Favor, pub readonly steps: [F64; deepest] }
 
 // Returns the error for a percentage in the series 1, 2, 5, 10, 20, where rung 0 is 1%.
