@@ -26,6 +26,10 @@ fn look_up(chart: Chart, region: Region, point: Point) -> Pixel {
 }
 
 pub fn Raster.new(chart: Chart, region: Region, frame: Frame) -> Raster {
+  claim every at, pixel in result.pixels {
+    pixel == look_up(chart, region, frame.point_at(at % frame.width, at / frame.width))
+  }
+
   pixels = parallel.filled_by(frame.width * frame.height(), at => {
     look_up(chart, region, frame.point_at(at % frame.width, at / frame.width))
   })
