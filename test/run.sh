@@ -1,8 +1,26 @@
 #!/bin/sh
-# Tests the built program, $PROGRAM. It runs in an empty folder.
+# Runs the built program, $PROGRAM, on the examples. It runs in an empty folder.
 set -e
+examples=$(dirname "$0")/../examples
 
-printf 'outline\n30 160\n30 -160\n60 -160\n60 160\n' > pacific
-"$PROGRAM" pacific --favor area > out
-grep -q '^Fairest: ' out
+expect_winner() {
+  "$PROGRAM" "$examples/$1.txt" --favor "$2" --width 200 > out
+  grep -q "^Fairest: $3, at " out || { echo "$1: expected $3, but got:"; cat out; exit 1; }
+}
+
+expect_winner chile shape 'Transverse Mercator'
+expect_winner fiji shape 'Stereographic'
+expect_winner antarctica area 'Lambert azimuthal equal-area'
+expect_winner russia area 'Albers equal-area conic'
+
+# Russia crosses the date line, and no map cuts it.
+test "$(grep -c 'cuts the region' out)" = 0
+
+# Each picture's pixels are all counted, and all saved after a header of 15 bytes.
+test "$(tr -d , < out | awk '/\.ppm/ && $2 + $3 + $4 == 200 * 150' | wc -l)" -eq 12
+for picture in maps/*.ppm; do
+  test "$(wc -c < "$picture")" -eq $((15 + 200 * 150 * 3))
+done
+tail -n 1 maps/ranking.svg | grep -q '</svg>$'
+
 "$PROGRAM" --help | grep -q usage
