@@ -15,3 +15,26 @@
 4. A pixel shows the place that the projection really puts there, tinted by the real stretching.
 5. The map that's picked is the fairest of those tried, and never cuts my region if another doesn't.
 6. A mistake in my outlines is reported with its line, and never guessed at.
+
+## Other rules
+- The globe is a sphere of radius 6,371 km, and corners are rounded to a millionth of a degree.
+- A longitude may be from -360 to 360. A comma may separate a corner's numbers.
+- A corner at a pole keeps its longitude, so a wedge whose sides are meridians has two corners there.
+- A ring that crosses itself holds what it goes round an odd number of times. One that halves the
+  globe exactly holds the north pole.
+- Outlines that enclose no area are refused, as is an edge of exactly 180° of longitude.
+- North is up at every map's center. There are no tilted cylinders or cones.
+- A center's latitude is the standard parallel of Bonne and of the cylinders. A cone's two parallels
+  are either side of it, by the standard deviation of the region's latitudes. For Mollweide and
+  transverse Mercator it changes nothing, and is the region's mean latitude where that fits.
+- A map with a seam also counts as cut if the seam passes between the region's islands, unless it's
+  in the widest gap between them. An azimuthal map is cut if the region comes within 1° of the point
+  opposite its center.
+- Orthographic and transverse Mercator maps can't show a region that goes beyond a hemisphere, and
+  no map can show one that reaches where it's infinite. These get no score, and a picture of the
+  globe in place of a close-up.
+- Whether a map fits is judged by the outlines, even where a later hole has erased part of one.
+- Scores that agree to a billionth are a tie, which goes to azimuthal maps, then cones, then the rest.
+- The close-ups share one tint scale, which is fitted to the winner. The globes share a fixed one.
+- A pixel is counted by the place at its middle. An islet that no middle falls in is still inked.
+- A run replaces the same 13 files in its folder, one at a time, but never its own outlines.

@@ -1,7 +1,64 @@
 # How Much Maps Exaggerate
 
-`fairmap` ranks map projections by how little they stretch a region.
+Every flat map stretches something. Give `fairmap` a region's outlines, and say whether area or
+shape matters more. It tries twelve projections around many centers, ranks them for that region,
+and draws each as a checkered map, tinted by how much it stretches.
+
+    stet build
+    tmp/main examples/russia.txt --favor area
+    tmp/main examples/fiji.txt --favor shape --globe --width 1200 -o maps/fiji
+
+The first of those prints a ranking that begins:
+
+     #  Projection                        Score       Area      Shape  Center
+     1  Albers equal-area conic          0.571%         0%      1.82%  62.81°N 96.32°E, parallels 55.87°N 69.76°N
+     2  Lambert azimuthal equal-area      1.21%         0%      3.89%  67.49°N 94.26°E
+
+It saves `maps/ranking.svg`, which shows all the maps side by side with a legend, and a PPM picture
+of each, whose pixels it counts as inside the region, outside it or off the globe. `--globe` makes
+the PPMs show the whole globe. The exit code is 2 for bad input, and 3 if output can't be written.
+
+**Area** is how far the scale of areas typically is from the region's mean. **Shape** is how much
+longer than wide a small circle is typically drawn. Each is a root mean square of logarithms,
+weighted by true area on the globe. **Score** blends their squares, nine to one. Lower is fairer.
 
 ## Outlines
 A line that says `outline` or `hole` begins a ring, and may name it. Each line after that is a
-corner: a latitude and a longitude in degrees, with south and west negative. `#` begins a comment.
+corner: a latitude and then a longitude in degrees, with south and west negative.
+
+    # Across the date line, with a lake in it.
+    outline Big island
+    -10  175
+    -10 -175
+    -20 -175
+    -20  175
+    hole
+    -14  179
+    -14 -179
+    -16  180
+
+The last corner joins the first. Edges are straight in latitude and longitude and go the short way
+round, so one that spans 180° or more needs a corner along the way. A ring that goes round the globe
+holds the pole on its smaller side. Where rings overlap, the later one decides.
+
+## What's proved, and what's tested
+Proved, for calls that return:
+- Each pixel is counted exactly once, as inside, outside or off the globe. It's off the globe just
+  when the projection finds no place for it, and inside just when the region holds that place.
+- An edge joins its corners the short way round, and where it crosses a meridian doesn't depend on
+  where the date line is.
+- A map that's cut open along a meridian is called whole only if the cut misses the region's span of
+  longitude. No edge that the span was made from then runs off one side and back in at the other.
+- The ranking loses no map. It puts whole maps above cut ones, those above maps that can't show the
+  region, and lower scores first within each. One center replaces another just when it's fairer.
+
+Only tested:
+- The projections and their stretching, against textbook examples, round trips and measurements.
+- Which places a region holds, the making of its span from its outlines, and whether it fits on an
+  azimuthal or transverse map.
+- The weighting by true area, and the scores. They come from a few thousand samples, and are within
+  0.1% of the exact values on the regions tested.
+- The search for a center, which is local and could miss a better one far away.
+- Reading the outlines, and the colors, files and text that come out.
+
+A coast of a million corners takes about 15 seconds. `--width 8000` takes 90 seconds and 2 GB.
