@@ -49,7 +49,7 @@ Proved, for calls that return:
   where the date line is.
 - A map that's cut open along a meridian is called whole only if the cut misses the region's span of
   longitude. No edge that the span was made from then runs off one side and back in at the other.
-- The ranking loses no map. It puts whole maps above cut ones, those above maps that can't show the
+- Sorting the maps loses none. It puts whole maps above cut ones, those above maps that can't show the
   region, and lower scores first within each. One center replaces another just when it's fairer.
 
 Only tested:

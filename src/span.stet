@@ -59,6 +59,7 @@ pub fn around(parts: [Span]) -> Span {
   west = end_of_widest_gap(parts) else return Span { west: -half_turn, width: full_turn }
   var width: Size = 0
   for at, part in parts {
+    // The span holds every part so far, whichever meridian was chosen for its west end.
     invariant every done in parts[..at] { eastward(west, done.west) + done.width <= width }
 
     width = max(width, eastward(west, part.west) + part.width)
