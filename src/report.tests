@@ -15,6 +15,19 @@ test "the whole globe has the Earth's area" {
     == "about 510,000,000 km², where shape matters more"
 }
 
+test "a small region's area has three digits too" {
+  expect summary(survey_of(box(0.0, 0.1, 0.0, 0.01)), :area)
+    == "about 12.4 km², where area matters more"
+}
+
+test "each count is printed under its own heading" {
+  expect pixel_table([("bonne.ppm", Counts { inside: 1_234, outside: 56, off_globe: 7 })]).lines()
+    == [
+      "    Picture                          Inside    Outside  Off globe",
+      "    bonne.ppm                         1,234         56          7",
+    ]
+}
+
 fn score_of(billionths: Int) -> Score {
   Score { mean_log_area: 0.0, area_error: 0.02, shape_error: 0.03, billionths }
 }

@@ -12,6 +12,18 @@ test "a small northern part counts for its true area, and not its degrees" {
   expect found.overall_error().is_near(found.area_error * (0.9).sqrt(), 1e-8)
 }
 
+test "what matters more counts nine times as much, on the squared errors" {
+  // This map keeps neither area nor shape.
+  (survey, chart) =
+    (survey_of(box(0.0, 60.0, 0.0, 60.0)), Chart.new(:equirectangular, place(0.0, 0.0)))
+  (favor, area_parts, shape_parts) = each((Favor.area, 9.0, 1.0), (Favor.shape, 1.0, 9.0))
+  found = score(survey, chart, favor)
+  expect found.area_error > 0.1 and found.shape_error > found.area_error + 0.05
+
+  squares = area_parts * found.area_error.powi(2) + shape_parts * found.shape_error.powi(2)
+  expect found.overall_error().is_near((squares / 10.0).sqrt(), 1e-9)
+}
+
 test "a hemisphere's scores match the exact integrals" {
   // With u = (1 + sin latitude) / 2, which is spread evenly by area from 1/2 to 1, the shape error
   // is -ln u on the first map, and the area error is -2 ln u on the second.
