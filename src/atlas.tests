@@ -1,4 +1,127 @@
+import colors { Color }
+import ./charts { Chart }
+import ./geometry { Point, Stretch }
+import ./globe { Place }
 import ./helpers { box, survey_of }
+import ./rasters { Counts }
+import ./tints { Fault, Tint }
+
+// A plain model of a picture of one box, which crosses the date line. It shares the projections and
+// the palette with the real code, and works out the rest for itself.
+const modeled_box = box(10.0, 65.0, 150.0, 220.0)
+
+fn is_in_modeled_box(place: Place) -> Bool {
+  10 * degree <= place.latitude < 65 * degree
+    and (place.longitude >= 150 * degree or place.longitude < -140 * degree)
+}
+
+data Model { chart: Chart, frame: Frame, style: Style, area_weight: F64, mean_log_area: F64 }
+
+// Returns none beyond the frame, and off the globe.
+fn Model.place_at(self, column: Int, row: Int) -> Place? {
+  if not (0 <= column < 48 and 0 <= row < 36) { return none }
+
+  @chart.unproject(Point {
+    x: @frame.middle.x + (F64(column) - 23.5) * @frame.pixel_size,
+    y: @frame.middle.y + (17.5 - F64(row)) * @frame.pixel_size,
+  })
+}
+
+fn Model.tint(self, stretch: Stretch) -> Tint {
+  area = (stretch.most * stretch.least).ln() - @mean_log_area
+  shape = (stretch.most / stretch.least).ln()
+  (area_part, shape_part) = (@area_weight * area * area, (1.0 - @area_weight) * shape * shape)
+  fault: Fault = if shape_part > area_part {
+    :squashed
+  } else if area < 0.0 {
+    :shrunk
+  } else {
+    :enlarged
+  }
+
+  Tint { fault, depth: @style.scale.steps.count(step => step * step <= area_part + shape_part) }
+}
+
+fn Model.color_at(self, column: Int, row: Int) -> Color {
+  place = @place_at(column, row) else return pictures.off_globe_color
+  is_inside = is_in_modeled_box(place)
+  for (x, y) in [(column - 1, row), (column + 1, row), (column, row - 1), (column, row + 1)] {
+    if @place_at(x, y) is some(next) and is_in_modeled_box(next) != is_inside {
+      return pictures.ink
+    }
+  }
+
+  squares = place.latitude.floor_div(@style.square) + place.longitude.floor_div(@style.square)
+  @tint(@chart.stretch(place)).color(is_dark_square: squares % 2 == 0, is_inside: is_inside)
+}
+
+// Returns the pixels that an outline passes through. These may be inked as specks.
+fn Model.outlined(self, survey: Survey) -> List<Int> {
+  survey.border.filter_map(place => {
+    point = try @chart.project(place)
+    column = ((point.x - @frame.middle.x) / @frame.pixel_size + 24.0).floor()
+    row = ((@frame.middle.y - point.y) / @frame.pixel_size + 18.0).floor()
+    (try row.to_int(0, 35)) * 48 + (try column.to_int(0, 47))
+  })
+}
+
+fn check_picture(picture: Picture, model: Model, survey: Survey) {
+  outlined = model.outlined(survey)
+  var counts = Counts { inside: 0, outside: 0, off_globe: 0 }
+  for at in 0..48 * 36 {
+    (column, row) = (at % 48, at / 48)
+    place = model.place_at(column, row)
+    is_outside = place is some(found) and not is_in_modeled_box(found)
+    if not (is_outside and outlined.has(at) and picture.colors[at] == pictures.ink) {
+      expect picture.colors[at] == model.color_at(column, row)
+    }
+
+    if place is none {
+      counts.off_globe += 1
+    } else if is_outside {
+      counts.outside += 1
+    } else {
+      counts.inside += 1
+    }
+  }
+
+  expect picture.counts == counts and counts.inside > 0
+}
+
+test "each pixel shows its own place, tinted by the stretching there" {
+  set_time_limit(120s)
+  (favor, area_weight) = each((Favor.area, 0.9), (Favor.shape, 0.1))
+  atlas = Atlas.new(survey_of(modeled_box), favor)
+  for entry in atlas.entries {
+    chart = entry.chart
+    mean_log_area = atlas.survey.mean(place => chart.stretch(place).log_area())
+    for (zoom, frame, style) in [
+      (Zoom.close_up, frames.close_up(chart, atlas.survey, 48), atlas.close_up_style),
+      (Zoom.whole_globe, frames.whole_globe(chart, 48), atlas.globe_style),
+    ] {
+      model = Model { chart, frame, style, area_weight, mean_log_area }
+      check_picture(atlas.draw(entry, zoom, 48), model, atlas.survey)
+    }
+  }
+}
+
+test "a map that can't show the region has the globe in place of a close-up" {
+  atlas = Atlas.new(survey_of(helpers.cap(60.0)), :area)
+  mercator = atlas.entries[11]
+  expect mercator.verdict is :too_large
+  expect atlas.draw(mercator, :close_up, 32) == atlas.draw(mercator, :whole_globe, 32)
+}
+
+test "the close-ups' scale is fitted to the winner, and the globes' is fixed" {
+  (small, large) =
+    (Atlas.new(survey_of(box(0.0, 2.0, 0.0, 2.0)), :area), Atlas.new(survey_of(modeled_box), :area))
+  expect small.globe_style == large.globe_style
+  for atlas in [small, large] {
+    best = atlas.entries[0].verdict.score() else panic("the winner has no score")
+    steps = atlas.close_up_style.scale.steps
+    expect steps[0] <= best.overall_error() / 2.0 < steps[1]
+  }
+}
 
 test "the squares alternate across the date line as they do anywhere else" {
   set_time_limit(120s)

@@ -20,3 +20,21 @@ test "a deeper tint is darker" {
   expect Tint { fault, depth: depth + 1 }.color(false, is_inside).to_oklab().0
     < Tint { fault, depth }.color(false, is_inside).to_oklab().0
 }
+
+fn chroma(color: Color) -> F64 { color.to_oklab().1.hypot(color.to_oklab().2) }
+
+test "a tint is faded outside the region, and darker on a dark square" {
+  (tint, either) = (Tint { fault: each(Fault.all), depth: each(1..=deepest) }, each(true, false))
+  expect chroma(tint.color(either, is_inside: false)) < chroma(tint.color(either, is_inside: true))
+  expect tint.color(true, either).to_oklab().0 < tint.color(false, either).to_oklab().0
+}
+
+test "too large is red, too small is blue, and out of shape is purple" {
+  depth = each(1..=deepest)
+  [large, small, squashed] = [Fault.enlarged, :shrunk, :squashed].map(
+    fault => Tint { fault, depth }.color(false, true)
+  ) else panic("there are three")
+  expect large.red() > large.green() > large.blue()
+  expect small.blue() > small.green() > small.red()
+  expect min(squashed.red(), squashed.blue()) > squashed.green()
+}
