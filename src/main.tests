@@ -1,12 +1,17 @@
 // These tests run the real main on a simulated machine.
-import server/scenarios { CommandResult, read_file_bytes, run_command, write_file }
+import server/scenarios { CommandResult, read_file, read_file_bytes, run_command, write_file }
+import ./atlas { Zoom }
+import ./charts { Projection }
+import ./helpers { survey_of }
+
+const pacific = "outline\n35 150\n35 -150\n50 -150\n50 150\n"
 
 fn with_tool(scene: fn()) {
   scenarios.run(
     main,
     autostart: false,
     files: [
-      ("pacific", "outline\n35 150\n35 -150\n50 -150\n50 150\n"),
+      ("pacific", pacific),
       ("flat", "outline\n-60 -180\n-60 180\n60 180\n60 -180\n"),
       ("swapped", "outline\n160 30\n"),
     ],
@@ -38,6 +43,48 @@ test "each projection's picture is saved, and its printed counts match it" with 
       body = file.strip_prefix("P6\n40 30\n255\n") else panic("{words[0]} has a bad header")
       expect body.size == 40 * 30 * 3
       expect body.chunks(3).filter(rgb => rgb == [28, 34, 48]).size == counts[2]
+    }
+  })
+}
+
+table file_name(projection: Projection) -> Str {
+  :azimuthal_equal_area   => "azimuthal-equal-area.ppm"
+  :stereographic          => "stereographic.ppm"
+  :azimuthal_equidistant  => "azimuthal-equidistant.ppm"
+  :orthographic           => "orthographic.ppm"
+  :albers                 => "albers.ppm"
+  :conformal_conic        => "conformal-conic.ppm"
+  :bonne                  => "bonne.ppm"
+  :transverse_mercator    => "transverse-mercator.ppm"
+  :mercator               => "mercator.ppm"
+  :cylindrical_equal_area => "cylindrical-equal-area.ppm"
+  :equirectangular        => "equirectangular.ppm"
+  :mollweide              => "mollweide.ppm"
+}
+
+test "each file and each printed row is its own map's, at the zoom that was asked for"
+    with scenarios {
+  set_time_limit(120s)
+  (options, favor, zoom) = each(
+    ("--favor area", Favor.area, Zoom.close_up),
+    ("--favor shape --globe", Favor.shape, Zoom.whole_globe),
+  )
+  expected = Atlas.new(survey_of(pacific), favor)
+  with_tool(() => {
+    printed = run_command("pacific {options} --width 32").stdout
+    expect printed.starts_with(
+      "The region is about 8,180,000 km², where {favor.name} matters more."
+    )
+    expect printed.contains(report.ranking_table(expected.entries))
+    expect read_file("maps/ranking.svg") == sheet.svg(expected, "pacific")
+
+    rows = printed.lines().filter(line => line.contains(".ppm"))
+    for at, entry in expected.entries {
+      (name, picture) = (file_name(entry.chart.projection), expected.draw(entry, zoom, 32))
+      counts = picture.counts
+      expect read_file_bytes("maps/{name}") == picture.ppm()
+      expect rows[at].words().list().join(" ")
+        == "{name} {counts.inside} {counts.outside} {counts.off_globe}"
     }
   })
 }

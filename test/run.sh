@@ -23,4 +23,11 @@ for picture in maps/*.ppm; do
 done
 tail -n 1 maps/ranking.svg | grep -q '</svg>$'
 
+# A ranking that can't be printed is an error.
+if [ -w /dev/full ]; then
+  status=0
+  "$PROGRAM" "$examples/fiji.txt" --favor area --width 16 > /dev/full 2> errors || status=$?
+  test "$status" -eq 3
+fi
+
 "$PROGRAM" --help | grep -q usage
