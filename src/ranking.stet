@@ -47,6 +47,7 @@ spec fn is_fairest_first(entries: [Entry]) -> Bool {
 fn ranked(take entries: List<Entry>) -> List<Entry> {
   claim is_permutation(result, old entries)
   claim is_fairest_first(result)
+  claim every entry in old entries { not is_beaten(result[0].verdict, entry.verdict) }
 
   entries.sort_by(entry => entry.unfairness())
   entries
@@ -73,21 +74,39 @@ const halvings = 10
 
 // Takes the best of the starting centers, and then walks from it for as long as that helps.
 fn best_center(survey: Survey, projection: Projection, favor: Favor) -> Entry {
+  // No map that was judged on the way is fairer than the one that's returned.
+  claim every scores.judge(_, _, _) returned tried { not is_beaten(result.verdict, tried) }
+  claim result.chart.projection == projection
+  claim identical(result.verdict, scores.judge(survey, result.chart, favor))
+
+  // The search starts on the region's middle meridian, so a seam only cuts it if it has to.
+  claim if projection == :bonne and not survey.region.span.circles_globe() {
+    result.verdict is :whole(_)
+  }
+
   spread = survey.spread()
   (south, north) = survey.latitudes()
   var best = try_center(survey, Chart.new(projection, survey.middle(), spread), favor)
   for center in starting_centers(survey, south, north) {
+    invariant every scores.judge(_, _, _) returned tried { not is_beaten(best.verdict, tried) }
+
     _ = challenge(edit best, try_center(survey, Chart.new(projection, center, spread), favor))
   }
 
   (height, width) = (north - south, survey.region.span.width)
   for halving in 0..=halvings {
+    invariant every scores.judge(_, _, _) returned tried { not is_beaten(best.verdict, tried) }
+
     rise = max(height, width / 4) / (4 << halving)
     run = max(width, height / 4) / (4 << halving)
     var has_moved = true
     while has_moved {
+      invariant every scores.judge(_, _, _) returned tried { not is_beaten(best.verdict, tried) }
+
       has_moved = false
       for (up, right) in [(rise, 0), (-rise, 0), (0, run), (0, -run)] {
+        invariant every scores.judge(_, _, _) returned tried { not is_beaten(best.verdict, tried) }
+
         from = best.chart.center
         latitude = Latitude.of(from.latitude + up) else continue
         center = Place { latitude, longitude: globe.meridian(from.longitude + right) }
@@ -111,6 +130,26 @@ fn try_center(survey: Survey, chart: Chart, favor: Favor) -> Entry {
 // Returns every projection at its best center, with the fairest first.
 pub fn rank(survey: Survey, favor: Favor) -> List<Entry> {
   claim result.size == Projection.all.size and is_fairest_first(result)
+  claim every projection in Projection.all {
+    any entry in result { entry.chart.projection == projection }
+  }
 
-  ranked(parallel.map(Projection.all, projection => best_center(survey, projection, favor)))
+  claim every entry in result {
+    identical(entry.verdict, scores.judge(survey, entry.chart, favor))
+  }
+
+  // No projection's search found a fairer map than the pick.
+  claim every projection in Projection.all {
+    not is_beaten(result[0].verdict, best_center(survey, projection, favor).verdict)
+  }
+
+  // The pick never cuts a region that leaves any meridian free.
+  claim if not survey.region.span.circles_globe() { result[0].verdict is :whole(_) }
+
+  entries = parallel.map(Projection.all, projection => best_center(survey, projection, favor))
+  prove if not survey.region.span.circles_globe() {
+    entries[Int(Projection.bonne)].verdict is :whole(_)
+  }
+
+  ranked(entries)
 }
