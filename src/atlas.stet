@@ -1,9 +1,11 @@
 // The ranked maps of one region, drawn in one style.
 import ./frames { Frame, Width }
 import ./globe { degree }
+import ./outlines { Ring }
 import ./pictures { Picture }
 import ./ranking { Entry }
 import ./rasters { Raster }
+import ./region
 import ./scores { Favor }
 import ./survey { Survey }
 import ./tints { Scale }
@@ -40,6 +42,10 @@ fn square_for(frame: Frame) -> Int {
 }
 
 pub fn Atlas.new(take survey: Survey, favor: Favor) -> Atlas {
+  claim identical(result.survey, old survey) and result.favor == favor
+  claim identical(result.entries, ranking.rank(old survey, favor))
+  claim every entry in result.entries { ranking.hides_no_cut(entry, result.survey) }
+
   entries = ranking.rank(survey, favor)
   best = entries[0].verdict.score() else panic("some projections can show any region")
   square = square_for(frames.close_up(entries[0].chart, survey, 800))
@@ -52,8 +58,24 @@ pub fn Atlas.new(take survey: Survey, favor: Favor) -> Atlas {
   }
 }
 
+// No map that's cut open along a meridian and is called whole has a stripe in the editor's
+// outlines.
+pub proof fn whole_maps_have_no_stripe(rings: [Ring], favor: Favor) {
+  claim if survey.of(rings) returns some(surveyed) and Atlas.new(surveyed, favor) returns atlas {
+    every entry in atlas.entries {
+      if entry.verdict is :whole(_) and entry.chart.projection.has_seam {
+        region.has_no_stripe(rings, entry.chart.center.longitude)
+      }
+    }
+  }
+}
+
 // A chart that can't show the whole region has no close-up, so it always shows the globe.
 pub fn Atlas.draw(self, entry: Entry, zoom: Zoom, width: Width) -> Picture {
+  // The counts that are printed account for every pixel that's saved.
+  claim result.counts.inside + result.counts.outside + result.counts.off_globe == result.colors.size
+  claim result.width == width and result.colors.size == result.width * result.height
+
   (chart, score) = (entry.chart, entry.verdict.score())
   (frame, style) = if zoom == :close_up and score is not none {
     (frames.close_up(chart, @survey, width), @close_up_style)

@@ -53,6 +53,15 @@ fn ranked(take entries: List<Entry>) -> List<Entry> {
   entries
 }
 
+// A map with a seam is only called whole if the seam misses the region.
+pub spec fn hides_no_cut(entry: Entry, survey: Survey) -> Bool {
+  if entry.verdict is :whole(_) and entry.chart.projection.has_seam {
+    survey.region.span.stays_whole_around(entry.chart.center.longitude)
+  } else {
+    true
+  }
+}
+
 // Returns centers all over the region's ranges of latitude and longitude.
 fn starting_centers(survey: Survey, south: Latitude, north: Latitude) -> List<Place> {
   span = survey.region.span
@@ -72,22 +81,26 @@ fn starting_centers(survey: Survey, south: Latitude, north: Latitude) -> List<Pl
 // The search halves its steps this many times, down to a 4,000th of the region's size.
 const halvings = 10
 
+// Bonne can show any region, and the search starts on the region's middle meridian. So Bonne's map
+// is whole unless the region goes right round the globe.
+spec fn is_fit_to_keep(entry: Entry, survey: Survey, projection: Projection) -> Bool {
+  entry.chart.projection == projection
+    and hides_no_cut(entry, survey)
+    and (projection != :bonne or survey.region.span.circles_globe() or entry.verdict is :whole(_))
+}
+
 // Takes the best of the starting centers, and then walks from it for as long as that helps.
 fn best_center(survey: Survey, projection: Projection, favor: Favor) -> Entry {
   // No map that was judged on the way is fairer than the one that's returned.
   claim every scores.judge(_, _, _) returned tried { not is_beaten(result.verdict, tried) }
-  claim result.chart.projection == projection
   claim identical(result.verdict, scores.judge(survey, result.chart, favor))
-
-  // The search starts on the region's middle meridian, so a seam only cuts it if it has to.
-  claim if projection == :bonne and not survey.region.span.circles_globe() {
-    result.verdict is :whole(_)
-  }
+  claim is_fit_to_keep(result, survey, projection)
 
   spread = survey.spread()
   (south, north) = survey.latitudes()
   var best = try_center(survey, Chart.new(projection, survey.middle(), spread), favor)
   for center in starting_centers(survey, south, north) {
+    invariant is_fit_to_keep(best, survey, projection)
     invariant every scores.judge(_, _, _) returned tried { not is_beaten(best.verdict, tried) }
 
     _ = challenge(edit best, try_center(survey, Chart.new(projection, center, spread), favor))
@@ -95,16 +108,19 @@ fn best_center(survey: Survey, projection: Projection, favor: Favor) -> Entry {
 
   (height, width) = (north - south, survey.region.span.width)
   for halving in 0..=halvings {
+    invariant is_fit_to_keep(best, survey, projection)
     invariant every scores.judge(_, _, _) returned tried { not is_beaten(best.verdict, tried) }
 
     rise = max(height, width / 4) / (4 << halving)
     run = max(width, height / 4) / (4 << halving)
     var has_moved = true
     while has_moved {
+      invariant is_fit_to_keep(best, survey, projection)
       invariant every scores.judge(_, _, _) returned tried { not is_beaten(best.verdict, tried) }
 
       has_moved = false
       for (up, right) in [(rise, 0), (-rise, 0), (0, run), (0, -run)] {
+        invariant is_fit_to_keep(best, survey, projection)
         invariant every scores.judge(_, _, _) returned tried { not is_beaten(best.verdict, tried) }
 
         from = best.chart.center
@@ -137,6 +153,8 @@ pub fn rank(survey: Survey, favor: Favor) -> List<Entry> {
   claim every entry in result {
     identical(entry.verdict, scores.judge(survey, entry.chart, favor))
   }
+
+  claim every entry in result { hides_no_cut(entry, survey) }
 
   // No projection's search found a fairer map than the pick.
   claim every projection in Projection.all {

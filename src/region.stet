@@ -35,21 +35,76 @@ fn holds_north_pole(corners: [Place]) -> Bool {
   (turned / full_turn) % 2 != 0 and area_from_equator / F64(turned) >= 0.0
 }
 
+// On a map around `center`, each corner of each outline is as far east or west of the one before as
+// it is on the globe. So no edge runs off one side and back in at the other.
+pub spec fn has_no_stripe(rings: [Ring], center: Longitude) -> Bool {
+  every ring in rings {
+    every at, from in ring.corners {
+      ring.is_hole or is_unbroken(from, ring.corners[(at + 1) % ring.corners.size], center)
+    }
+  }
+}
+
+spec fn is_unbroken(from: Place, to: Place, center: Longitude) -> Bool {
+  globe.offset(center, to.longitude) - globe.offset(center, from.longitude)
+    == globe.offset(from.longitude, to.longitude)
+}
+
+// Says that `all_edges` has the edges that leave the first `count` corners of a ring.
+spec fn has_edges(all_edges: [Edge], ring: Ring, number: Size, count: Int) -> Bool {
+  every at, corner in ring.corners {
+    if at < count {
+      all_edges.has(Edge.between(corner, ring.corners[(at + 1) % ring.corners.size], number))
+    }
+  }
+}
+
 pub fn Region.new(rings: [Ring]) -> Region {
+  claim every center: Longitude {
+    if result.span.stays_whole_around(center) { has_no_stripe(rings, center) }
+  }
+
   var all_edges = List<Edge>()
   for number, ring in rings {
+    invariant every done in 0..number {
+      has_edges(all_edges, rings[done], done, rings[done].corners.size)
+    }
+
     for at, corner in ring.corners {
+      invariant every done in 0..number {
+        has_edges(all_edges, rings[done], done, rings[done].corners.size)
+      }
+
+      invariant has_edges(all_edges, ring, number, at)
+
       all_edges.push(Edge.between(corner, ring.corners[(at + 1) % ring.corners.size], number))
     }
   }
 
-  outline_edges = all_edges.filter(edge => not rings[edge.ring].is_hole)
+  parts = all_edges.filter(edge => not rings[edge.ring].is_hole).map(edge => edge.span)
+  whole = span.around(parts)
+
+  // Each edge of an outline is one of the parts, which `around` keeps off the seam.
+  prove every center: Longitude {
+    if whole.stays_whole_around(center) { has_no_stripe(rings, center) }
+  } by {
+    prove every number, ring in rings {
+      every at, from in ring.corners {
+        ring.is_hole or is_unbroken(from, ring.corners[(at + 1) % ring.corners.size], center)
+      }
+    } by {
+      spec edge = Edge.between(from, ring.corners[(at + 1) % ring.corners.size], number)
+      prove all_edges.has(edge)
+      prove ring.is_hole or parts.has(edge.span)
+    }
+  }
+
   Region {
     rings: rings.map(ring => {
       RingFacts { is_hole: ring.is_hole, holds_north_pole: holds_north_pole(ring.corners) }
     }),
     index: edges.Index.new(all_edges),
-    span: span.around(outline_edges.map(edge => edge.span)),
+    span: whole,
   }
 }
 

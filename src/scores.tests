@@ -56,6 +56,44 @@ test "a map can't show a region that reaches where it's infinite, or out of sigh
   expect judge(arctic, Chart.new(:azimuthal_equal_area, place(-80.0, 0.0)), :area) is :cut(_)
 }
 
+// Returns how far apart a chart draws two places that are next to each other on the globe.
+fn gap(chart: Chart, one: Place, other: Place) -> F64 {
+  (some(from), some(to)) = (chart.project(one), chart.project(other)) else panic("it isn't drawn")
+  (to.x - from.x).hypot(to.y - from.y)
+}
+
+// Looks with a ruler for a tear along the meridian opposite the center, so it doesn't rely on the
+// span, or on which projections are said to have a seam.
+fn is_torn(survey: Survey, chart: Chart) -> Bool {
+  longitude = globe.meridian(chart.center.longitude + globe.half_turn)
+  List.filled_by(180, step => (step * 2 - 179) * globe.degree / 2).any(latitude => {
+    here = Place { latitude, longitude }
+    west = Place { latitude, longitude: globe.meridian(longitude - 1) }
+    survey.region.contains(here) and survey.region.contains(west) and gap(chart, here, west) > 1e-3
+  })
+}
+
+test "a map that's called whole isn't torn anywhere in the region" (
+  first: GridRing,
+  rest: List<GridRing>,
+  turn: Longitude,
+  center: Place,
+) {
+  set_time_limit(120s)
+  found = survey.of(rings_of(first, rest.first_items(2), turn)) else return
+  for projection in Projection.all {
+    for longitude in [center.longitude, found.middle().longitude] {
+      chart = Chart.new(projection, Place { ..center, longitude }, found.spread())
+      if judge(found, chart, :area) is :whole(_) { expect not is_torn(found, chart) }
+    }
+  }
+}
+
+test "a projection is said to have a seam just when one tears a region behind its center" {
+  chart = Chart.new(each(Projection.all), place(45.0, 0.0))
+  expect is_torn(survey_of(box(60.0, 70.0, 170.0, 190.0)), chart) == chart.projection.has_seam
+}
+
 test "any chart can be judged, and draws all of a region that it's said to show" (
   first: GridRing,
   rest: List<GridRing>,

@@ -2,9 +2,9 @@
 import vectors { Vec3 }
 import ./charts { Spread }
 import ./edges { Edge }
-import ./globe { Latitude, Place, degree, half_turn, quarter_turn }
+import ./globe { Latitude, Longitude, Place, degree, half_turn, quarter_turn }
 import ./outlines { Ring }
-import ./region { Region }
+import ./region { Region, has_no_stripe }
 import ./samples { Sample }
 
 pub type Survey {
@@ -39,6 +39,12 @@ fn border_of(rings: [Ring]) -> List<Place> {
 
 // Returns none if the rings enclose no area.
 pub fn of(rings: [Ring]) -> Survey? {
+  claim if result is some(made) {
+    every center: Longitude {
+      if made.region.span.stays_whole_around(center) { has_no_stripe(rings, center) }
+    }
+  }
+
   region = Region.new(rings)
   found = samples.of(region, rings)
   if found.is_empty() { return none }
@@ -66,6 +72,8 @@ pub fn Survey.latitudes(self) -> (Latitude, Latitude) {
 
 // Returns the place at the region's mean latitude, halfway along its span.
 pub fn Survey.middle(self) -> Place {
+  claim result.longitude == @region.span.middle()
+
   Place {
     latitude: globe.from_degrees(@mean(place => globe.degrees(place.latitude))),
     longitude: @region.span.middle(),
