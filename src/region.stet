@@ -129,6 +129,9 @@ pub fn Region.contains(self, place: Place) -> Bool {
   is_inside
 }
 
+// Returns how many edges have to be looked at, to follow this meridian.
+pub fn Region.edges_near(self, longitude: Longitude) -> Size { @index.near(longitude).size }
+
 data Crossing { latitude: Latitude, ring: Size }
 
 // Returns the parts of a meridian that are in the region, from north to south.

@@ -12,7 +12,8 @@ pub data Sample { place: Place, area: F64 }
 
 const grid_size = 512
 const strips_per_ring = 16
-const most_breaks = 4096
+const fewest_breaks = 4096           // that thinning leaves, roughly
+const most_edge_visits = 32_000_000  // about a second's work
 const enough_samples = 2000
 
 // Sums that are weighted by area. `east` is measured from the region's west end.
@@ -31,29 +32,41 @@ fn area_between(south: Latitude, north: Latitude, width: Int) -> F64 {
   height * radians(width)
 }
 
-// Keeps at most `most_breaks`, which are dense where the given ones are.
-fn thinned(breaks: [Int]) -> List<Int> {
-  sorted = breaks.sorted()
-  count = min(sorted.size, most_breaks)
-  List.filled_by(count, step => sorted[step * sorted.size / count])
+// A strip is measured along its middle, so one with a corner in it can be wrong. But each strip
+// costs as much as there are edges near it. This keeps every break where there are few edges, and
+// thins them where there are many, so that each one that's given costs at most `edges_per_break`.
+fn thinned(breaks: [Int], region: Region, edges_per_break: Int) -> List<Int> {
+  var kept = List<Int>(), skipped = 0
+  for distance in breaks {
+    cost = region.edges_near(region.span.meridian_at(distance))
+    if skipped < min(cost / edges_per_break, breaks.size / fewest_breaks) {
+      skipped += 1
+    } else {
+      kept.push(distance)
+      skipped = 0
+    }
+  }
+
+  kept
 }
 
 // Returns where one strip ends and the next begins, measured from the region's west end. Strips
 // follow the rings, so that an islet or a thin cape can't fall between them.
-fn strip_breaks(region: Region, rings: [Ring]) -> List<Int> {
-  var at_corners = List<Int>(), across_rings = List<Int>()
+fn strip_breaks(region: Region, rings: [Ring], edge_budget: Int) -> List<Int> {
+  var wanted = List<Int>()
   for ring in rings {
     distances = ring.corners.map(corner => eastward(region.span.west, corner.longitude)).sorted()
     (west, east) = (distances[0], distances[distances.size - 1])
-    at_corners.extend(distances)
-    for step in 0..=strips_per_ring {
-      across_rings.push(west + (east - west) * step / strips_per_ring)
-    }
+    wanted.extend(distances)
+    for step in 1..strips_per_ring { wanted.push(west + (east - west) * step / strips_per_ring) }
   }
 
+  wanted.retain(distance => distance <= region.span.width)
+  wanted.sort()
+  wanted.dedup()
+
   evenly = List.filled_by(grid_size + 1, step => (region.span.width * step).ceil_div(grid_size))
-  var breaks = (evenly + thinned(at_corners) + thinned(across_rings)).sorted()
-  breaks.retain(distance => distance <= region.span.width)
+  var breaks = (evenly + thinned(wanted, region, edge_budget.ceil_div(wanted.size))).sorted()
   breaks.dedup()
   breaks
 }
@@ -69,28 +82,53 @@ fn latitude_range(region: Region, rings: [Ring]) -> (Int, Int) {
   (south, north)
 }
 
+// Strips that lie side by side: their total width, and the sum of each one's width times its two
+// sides.
+data Strips { width: Int = 0, moment: Int = 0 }
+
+fn Strips.add(edit self, other: Strips, times: Int = 1) {
+  @width += other.width * times
+  @moment += other.moment * times
+}
+
+// Returns the part of these strips that's between two parallels.
+fn Strips.between(self, south: Latitude, north: Latitude) -> Cell {
+  area = area_between(south, north, @width)
+  Cell { area, north: area * F64(south + north) / 2.0, east: area * F64(@moment) / F64(2 * @width) }
+}
+
 // Returns the cells of the finest grid, row by row from the south-west.
-fn fill_grid(region: Region, rings: [Ring]) -> List<Cell> {
+fn fill_grid(region: Region, rings: [Ring], edge_budget: Int) -> List<Cell> {
   (bottom, top) = latitude_range(region, rings)
   row_height = (top - bottom) / grid_size + 1
-  breaks = strip_breaks(region, rings)
+  breaks = strip_breaks(region, rings, edge_budget)
 
+  // A run's two ends are added at once. For the rows between them, `changes` only says where the
+  // strip begins and ends, so that a long run costs no more than a short one.
   var cells = List.filled(grid_size * grid_size, Cell {})
+  var changes = List.filled(grid_size * grid_size, Strips {})
   for at in 1..breaks.size {
     (west, east) = (breaks[at - 1], breaks[at])
     column = west * grid_size / region.span.width
+    strip = Strips { width: east - west, moment: (east - west) * (west + east) }
     for run in region.runs_along(region.span.meridian_at((west + east) / 2)) {
-      for row in (run.south - bottom) / row_height..=(run.north - 1 - bottom) / row_height {
-        south = max(run.south, bottom + row * row_height)
-        north = min(run.north, bottom + (row + 1) * row_height)
-        area = area_between(south, north, east - west)
-        cells[row * grid_size + column].add(Cell {
-          area,
-          north: area * F64(south + north) / 2.0,
-          east: area * F64(west + east) / 2.0,
-        })
+      (first, last) = ((run.south - bottom) / row_height, (run.north - 1 - bottom) / row_height)
+      first_top = min(run.north, bottom + (first + 1) * row_height)
+      cells[first * grid_size + column].add(strip.between(run.south, first_top))
+      if last > first {
+        cells[last * grid_size + column].add(strip.between(bottom + last * row_height, run.north))
+        changes[(first + 1) * grid_size + column].add(strip)
+        changes[last * grid_size + column].add(strip, times: -1)
       }
     }
+  }
+
+  var passing = List.filled(grid_size, Strips {})
+  for at, change in changes {
+    edit strips = passing[at % grid_size]
+    strips.add(change)
+    south = bottom + at / grid_size * row_height
+    if strips.width > 0 { cells[at].add(strips.between(south, south + row_height)) }
   }
 
   cells
@@ -108,8 +146,8 @@ fn merged(cells: [Cell], block: Int) -> List<Cell> {
 }
 
 // Returns no samples if the region has no area.
-pub fn of(region: Region, rings: [Ring]) -> List<Sample> {
-  fine = fill_grid(region, rings)
+pub fn of(region: Region, rings: [Ring], edge_budget: Int = most_edge_visits) -> List<Sample> {
+  fine = fill_grid(region, rings, edge_budget)
   var block = 8, cells = merged(fine, block)
   while cells.size < enough_samples and block > 1 {
     block /= 2

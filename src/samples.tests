@@ -1,4 +1,5 @@
 import math { pi }
+import random
 import ./globe { degree }
 import ./helpers { GridRing, box, cap, rings_of }
 
@@ -52,6 +53,56 @@ test "an islet far from a finely drawn coast keeps its share" {
   )
   expect is_close(total(islet), 1e-4 * square_degree, 1e-3)
   expect is_close(total(main), pi * 1e-4 * square_degree, 1e-3)
+}
+
+test "thousands of islets count for their true area, beside one island as large as them all" {
+  set_time_limit(120s)
+  var rng = random.new(1), text = box(0.0, 0.1, 100.0, 100.1), islets = 0.0
+  for step in 0..10_000 {
+    (south, west) = (F64(rng.below(20_000)) / 1000.0, 150.0 + F64(step * 6 + rng.below(5)) / 1000.0)
+    text.add(box(south, south + 0.001, west, west + 0.001))
+    islets += box_area(south, south + 0.001, 0.001)
+  }
+
+  samples = samples_of(text)
+  island = total(samples.filter(sample => 0 < sample.place.longitude < 101 * degree))
+  expect is_close(island, box_area(0.0, 0.1, 0.1))
+  expect is_close(total(samples) - island, islets)
+}
+
+test "a comb of thousands of thin capes counts for its true area" {
+  set_time_limit(120s)
+  teeth = List.filled_by(5000, step => {
+    (west, east) = (F64(step) / 100.0, F64(step) / 100.0 + 0.002)
+    "0.001 {west}\n10 {west}\n10 {east}\n0.001 {east}\n"
+  })
+
+  expect is_close(
+    total(samples_of("outline\n{teeth.join("")}0 49.992\n0 0")),
+    box_area(0.001, 10.0, 5000.0 * 0.002) + box_area(0.0, 0.001, 49.992),
+  )
+}
+
+test "a coast that's too fine for the budget is still measured closely" {
+  set_time_limit(120s)
+
+  // Each of these saws is a bar 0.4 degrees high, with teeth that add half of 0.2 more.
+  saws = List.filled_by(4, row => {
+    teeth = List.filled_by(10_001, step => {
+      "{F64(row) + 0.4 + F64(step % 2) * 0.2} {F64(step) / 1000.0 + F64(row) / 7000.0}\n"
+    })
+
+    "outline\n{teeth.join("")}{row} {10.0 + F64(row) / 7000.0}\n{row} {F64(row) / 7000.0}\n"
+  })
+
+  rings = outlines.parse(saws.join(""))
+  region = Region.new(rings)
+  expect 4000 < strip_breaks(region, rings, edge_budget: 1).size < 10_000
+  expect is_close(
+    total(of(region, rings, edge_budget: 1)),
+    [0.0, 1.0, 2.0, 3.0].sum(south => box_area(south, south + 0.5, 10.0)),
+    1e-3,
+  )
 }
 
 test "a region with no area has no samples" {
