@@ -15,6 +15,7 @@ const strips_per_ring = 16
 const fewest_breaks = 4096           // that thinning leaves, roughly
 const most_edge_visits = 32_000_000  // about a second's work
 const enough_samples = 2000
+const blocks_from_pole = 8  // how far a block has to be from a pole, in its own heights
 
 // Sums that are weighted by area. `east` is measured from the region's west end.
 data Cell { area: F64 = 0.0, north: F64 = 0.0, east: F64 = 0.0 }
@@ -97,8 +98,10 @@ fn Strips.between(self, south: Latitude, north: Latitude) -> Cell {
   Cell { area, north: area * F64(south + north) / 2.0, east: area * F64(@moment) / F64(2 * @width) }
 }
 
-// Returns the cells of the finest grid, row by row from the south-west.
-fn fill_grid(region: Region, rings: [Ring], edge_budget: Int) -> List<Cell> {
+// The finest grid. Its cells go row by row from the south-west.
+data Grid { bottom: Int, row_height: Int, cells: List<Cell> }
+
+fn fill_grid(region: Region, rings: [Ring], edge_budget: Int) -> Grid {
   (bottom, top) = latitude_range(region, rings)
   row_height = (top - bottom) / grid_size + 1
   breaks = strip_breaks(region, rings, edge_budget)
@@ -131,15 +134,36 @@ fn fill_grid(region: Region, rings: [Ring], edge_budget: Int) -> List<Cell> {
     if strips.width > 0 { cells[at].add(strips.between(south, south + row_height)) }
   }
 
-  cells
+  Grid { bottom, row_height, cells }
 }
 
-// Joins the cells in square blocks, and leaves out the empty ones.
-fn merged(cells: [Cell], block: Int) -> List<Cell> {
-  size = grid_size / block
-  var blocks = List.filled(size * size, Cell {})
-  for at, cell in cells {
-    blocks[at / grid_size / block * size + at % grid_size / block].add(cell)
+// Most maps' stretching grows without limit toward a pole, so that one sample can't stand for a
+// tall block there. Returns how many rows to join at this row: at most `block`, and fewer near a
+// pole.
+fn Grid.block_height(self, row: Int, block: Int) -> Int {
+  var height = block
+  while height > 1 {
+    south = @bottom + row / height * height * @row_height
+    to_pole = quarter_turn - max(south.abs(), (south + height * @row_height).abs())
+    if to_pole >= blocks_from_pole * height * @row_height { break }
+
+    height /= 2
+  }
+
+  height
+}
+
+// Joins the cells in blocks that are `block` wide, and leaves out the empty ones.
+fn Grid.merged(self, block: Int) -> List<Cell> {
+  columns = grid_size / block
+  var blocks = List<Cell>()
+  for row in 0..grid_size {
+    if row % @block_height(row, block) == 0 { blocks.grow_by(columns, Cell {}) }
+
+    start = blocks.size - columns
+    for column in 0..grid_size {
+      blocks[start + column / block].add(@cells[row * grid_size + column])
+    }
   }
 
   blocks.filter(cell => cell.area > 0.0)
@@ -148,10 +172,10 @@ fn merged(cells: [Cell], block: Int) -> List<Cell> {
 // Returns no samples if the region has no area.
 pub fn of(region: Region, rings: [Ring], edge_budget: Int = most_edge_visits) -> List<Sample> {
   fine = fill_grid(region, rings, edge_budget)
-  var block = 8, cells = merged(fine, block)
+  var block = 8, cells = fine.merged(block)
   while cells.size < enough_samples and block > 1 {
     block /= 2
-    cells = merged(fine, block)
+    cells = fine.merged(block)
   }
 
   cells.map(cell => Sample {

@@ -1,5 +1,6 @@
+import math { pi }
 import ./charts { Projection }
-import ./globe { Longitude, Place }
+import ./globe { Longitude, Place, degree }
 import ./helpers { GridRing, box, cap, place, rings_of, survey_of }
 
 test "a small northern part counts for its true area, and not its degrees" {
@@ -39,6 +40,97 @@ test "a hemisphere's scores match the exact integrals" {
     .is_near(deviation, deviation / 1000.0)
 }
 
+fn check_errors(found: Score, area_error: F64, shape_error: F64) {
+  expect found.area_error.is_near(area_error, area_error / 1000.0 + 1e-9)
+  expect found.shape_error.is_near(shape_error, shape_error / 1000.0 + 1e-9)
+}
+
+test "on a cylinder, a region that reaches a pole has the scores of the exact integrals" {
+  // With u = sin latitude, the log of the scale along a parallel is -ln(1 - u²) / 2.
+  ln2 = (2.0).ln()
+  (mean, mean_square) = (1.0 - ln2, 2.0 - 2.0 * ln2 + ln2 * ln2 - pi * pi / 12.0)
+  survey = survey_of(each(cap(0.0), box(-90.0, 0.0, 170.0, 200.0), box(-90.0, 90.0, 0.0, 40.0)))
+  center = place(0.0, 0.0)
+
+  plain = score(survey, Chart.new(:equirectangular, center), :area)
+  check_errors(plain, (mean_square - mean * mean).sqrt(), mean_square.sqrt())
+  expect plain.mean_log_area.is_near(mean, mean / 1000.0)
+  check_errors(
+    score(survey, Chart.new(:cylindrical_equal_area, center), :area),
+    0.0,
+    2.0 * mean_square.sqrt(),
+  )
+}
+
+// Returns the mean of `value` by true area between two parallels, on a far finer grid than the
+// program's. `value` takes a latitude in radians.
+fn band_mean(south: F64, north: F64, value: fn(F64) -> F64) -> F64 {
+  latitudes = List.filled_by(
+    4000,
+    step => (south + (north - south) * (F64(step) + 0.5) / 4000.0).to_radians(),
+  )
+  latitudes.sum(latitude => latitude.cos() * value(latitude)) / latitudes.sum(it => it.cos())
+}
+
+// The next two return the scale along a parallel, by the formulas of Snyder's manual.
+fn albers_scale(first: F64, second: F64, latitude: F64) -> F64 {
+  n = (first.sin() + second.sin()) / 2.0
+  (first.cos().powi(2) + 2.0 * n * (first.sin() - latitude.sin())).sqrt() / latitude.cos()
+}
+
+fn conformal_scale(first: F64, second: F64, latitude: F64) -> F64 {
+  n = (first.cos() / second.cos()).ln() / (half_tangent(second) / half_tangent(first)).ln()
+  first.cos() / latitude.cos() * (half_tangent(first) / half_tangent(latitude)).pow(n)
+}
+
+fn half_tangent(latitude: F64) -> F64 { (pi / 4.0 + latitude / 2.0).tan() }
+
+// Each is a region's south and north, and the latitude of a center for it.
+const bands: List<(F64, F64, F64)> = [
+  (35.0, 50.0, 42.0),
+  (-55.0, -18.0, -35.0),
+  (-20.0, 40.0, 10.0),
+  (0.0, 90.0, 33.0),
+  (60.0, 90.0, 70.0),
+  (60.0, 89.5, 70.0),
+  (-90.0, -70.0, -77.0),
+]
+
+test "a cone's scores match the integrals of the textbook's formulas, up to a pole" {
+  (south, north, middle) = each(bands)
+  (survey, center) = (survey_of(box(south, north, 150.0, 210.0)), place(middle, 180.0))
+  (first, second) = ((middle - 6.0).to_radians(), (middle + 6.0).to_radians())
+
+  // A circle is drawn k times as wide, and on this map 1 / k times as high.
+  square = band_mean(south, north, it => (2.0 * albers_scale(first, second, it).ln()).powi(2))
+  check_errors(score(survey, Chart.new(:albers, center, 6 * degree), :area), 0.0, square.sqrt())
+
+  mean = band_mean(south, north, it => 2.0 * conformal_scale(first, second, it).ln())
+  variance =
+    band_mean(south, north, it => (2.0 * conformal_scale(first, second, it).ln() - mean).powi(2))
+  found = score(survey, Chart.new(:conformal_conic, center, 6 * degree), :area)
+  check_errors(found, variance.sqrt(), 0.0)
+  expect found.mean_log_area.is_near(mean, variance.sqrt() / 1000.0)
+}
+
+test "Bonne's and Mollweide's scores match a fine integral of their stretching, up to a pole" {
+  set_time_limit(120s)
+  (south, north, middle) = each(bands)
+  chart = Chart.new(each(:bonne, :mollweide), place(middle, 180.0))
+  square = band_mean(south, north, latitude => {
+    // The map is the same on both sides of its center. This is Simpson's rule, over one of them.
+    var sum = 0.0
+    for step, weight in [1.0, 4.0, 2.0, 4.0, 2.0, 4.0, 2.0, 4.0, 2.0, 4.0, 2.0, 4.0, 1.0] {
+      at = place(latitude.to_degrees(), 180.0 + 2.5 * F64(step))
+      sum += weight * chart.stretch(at).log_shape().powi(2)
+    }
+
+    sum / 36.0
+  })
+
+  check_errors(score(survey_of(box(south, north, 150.0, 210.0)), chart, :area), 0.0, square.sqrt())
+}
+
 test "a map centered on Greenwich cuts a region on the date line" {
   survey = survey_of(box(10.0, 20.0, 170.0, 190.0))
   projection = each(Projection.all.filter(it => it.has_seam))
@@ -66,7 +158,7 @@ fn gap(chart: Chart, one: Place, other: Place) -> F64 {
 // span, or on which projections are said to have a seam.
 fn is_torn(survey: Survey, chart: Chart) -> Bool {
   longitude = globe.meridian(chart.center.longitude + globe.half_turn)
-  List.filled_by(180, step => (step * 2 - 179) * globe.degree / 2).any(latitude => {
+  List.filled_by(180, step => (step * 2 - 179) * degree / 2).any(latitude => {
     here = Place { latitude, longitude }
     west = Place { latitude, longitude: globe.meridian(longitude - 1) }
     survey.region.contains(here) and survey.region.contains(west) and gap(chart, here, west) > 1e-3
