@@ -109,6 +109,10 @@ pub fn Region.new(rings: [Ring]) -> Region {
 }
 
 pub fn Region.contains(self, place: Place) -> Bool {
+  // A place on an edge goes with what's north of it. Nothing is north of the pole, so that goes
+  // with what's south.
+  level = min(place.latitude, quarter_turn - 1)
+
   // These come ring by ring. A ring that holds a pole crosses every meridian, so it's among them.
   near = @index.near(place.longitude)
   var is_inside = false, at = 0
@@ -116,7 +120,7 @@ pub fn Region.contains(self, place: Place) -> Bool {
     ring = near[at].ring
     var is_within = @rings[ring].holds_north_pole
     while at < near.size and near[at].ring == ring {
-      if near[at].crossing(place.longitude) is some(latitude) and latitude > place.latitude {
+      if near[at].crossing(place.longitude) is some(latitude) and latitude > level {
         is_within = not is_within
       }
 

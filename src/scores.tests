@@ -148,6 +148,25 @@ test "a map can't show a region that reaches where it's infinite, or out of sigh
   expect judge(arctic, Chart.new(:azimuthal_equal_area, place(-80.0, 0.0)), :area) is :cut(_)
 }
 
+test "a notch at a pole doesn't hide that the rest of the region reaches it" {
+  (side, west) = (each(1.0, -1.0), each(-10.0, 100.0))
+  notch = each(
+    box(side * 80.0, side * 90.0, west, west + 20.0, "hole"),
+    "hole\n{side * 90.0} {west + 10.0}\n{side * 80.0} {west}\n{side * 80.0} {west + 20.0}\n",
+  )
+  notched = survey_of(cap(side * 60.0) + notch)
+  expect judge(notched, Chart.new(:mercator, place(side * 70.0, 0.0)), :area) is :too_large
+  expect judge(notched, Chart.new(:conformal_conic, place(side * -70.0, 0.0)), :area) is :too_large
+}
+
+test "a small hole opposite the center doesn't hide that the region comes within a degree" {
+  (radius, is_clear) = each((0.5, false), (2.0, true))
+  holed = survey_of(box(-30.0, 30.0, -30.0, 30.0) + box(-radius, radius, -radius, radius, "hole"))
+  center = place(0.0, 180.0)
+  expect (judge(holed, Chart.new(:azimuthal_equal_area, center), :area) is :whole(_)) == is_clear
+  expect (judge(holed, Chart.new(:stereographic, center), :area) is :too_large) == not is_clear
+}
+
 // Returns how far apart a chart draws two places that are next to each other on the globe.
 fn gap(chart: Chart, one: Place, other: Place) -> F64 {
   (some(from), some(to)) = (chart.project(one), chart.project(other)) else panic("it isn't drawn")

@@ -11,27 +11,48 @@ pub type Survey {
   pub readonly region: Region,
   pub readonly samples: List<Sample>,
   pub readonly area: F64,            // on a globe of radius 1
-  pub readonly border: List<Place>,  // along the outlines, at most a degree apart
+  pub readonly border: List<Place>,  // along its rings, at most a degree apart
   border_positions: List<Vec3<F64>>,
 }
 
-fn border_of(rings: [Ring]) -> List<Place> {
+fn places_along(ring: Ring, number: Size) -> List<Place> {
+  var places = List<Place>()
+  for at, corner in ring.corners {
+    places.push(corner)
+    edge = Edge.between(corner, ring.corners[(at + 1) % ring.corners.size], number)
+    rise = edge.east_latitude - edge.west_latitude
+    steps = max(edge.span.width, rise.abs()).ceil_div(degree)
+    for step in 1..steps {
+      places.push(Place {
+        latitude: edge.west_latitude + rise * step / steps,
+        longitude: edge.span.meridian_at(edge.span.width * step / steps),
+      })
+    }
+  }
+
+  places
+}
+
+// This is about 11 m, which is well beyond the rounding of a place on an edge.
+const nudge = 100
+
+// Returns whether the region holds a place right beside this one.
+fn touches(region: Region, place: Place) -> Bool {
+  [(-nudge, -nudge), (-nudge, nudge), (nudge, -nudge), (nudge, nudge)].any(((north, east)) => {
+    region.contains(Place {
+      latitude: (place.latitude + north).clamp(-quarter_turn, quarter_turn),
+      longitude: globe.meridian(place.longitude + east),
+    })
+  })
+}
+
+// A hole's rim is part of the border where the region touches it, and not where it sticks out.
+fn border_of(rings: [Ring], region: Region) -> List<Place> {
   var border = List<Place>()
   for number, ring in rings {
-    if ring.is_hole { continue }
-
-    for at, corner in ring.corners {
-      border.push(corner)
-      edge = Edge.between(corner, ring.corners[(at + 1) % ring.corners.size], number)
-      rise = edge.east_latitude - edge.west_latitude
-      steps = max(edge.span.width, rise.abs()).ceil_div(degree)
-      for step in 1..steps {
-        border.push(Place {
-          latitude: edge.west_latitude + rise * step / steps,
-          longitude: edge.span.meridian_at(edge.span.width * step / steps),
-        })
-      }
-    }
+    var places = places_along(ring, number)
+    if ring.is_hole { places.retain(place => touches(region, place)) }
+    border.append(places)
   }
 
   border
@@ -49,7 +70,7 @@ pub fn of(rings: [Ring]) -> Survey? {
   found = samples.of(region, rings)
   if found.is_empty() { return none }
 
-  border = border_of(rings)
+  border = border_of(rings, region)
   Survey {
     region,
     area: found.sum(sample => sample.area),

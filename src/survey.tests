@@ -22,6 +22,15 @@ test "a corner can reach a pole, and a hole can keep the region from it" {
   expect not survey_of(cap(60.0) + cap(80.0, "hole")).reaches_pole(quarter_turn)
 }
 
+test "a hole adds nothing to a region's reach where it sticks out, or where it clears a pole" {
+  bitten = survey_of(box(0.0, 10.0, 0.0, 10.0) + box(5.0, 90.0, 5.0, 60.0, "hole"))
+  expect bitten.is_within(8.0, place(5.0, 5.0)) and not bitten.reaches_pole(quarter_turn)
+  expect not survey_of(cap(-60.0) + box(-90.0, -80.0, -180.0, 180.0, "hole"))
+    .reaches_pole(-quarter_turn)
+  expect not survey_of(cap(60.0) + box(80.0, 90.0, -180.0, 180.0, "hole"))
+    .reaches_pole(quarter_turn)
+}
+
 test "the middle of a long edge counts toward a region's reach" {
   strip = survey_of("outline\n0 100\n0 -100\n1 -100\n1 100")
   expect strip.is_within(170.0, place(20.0, 0.0))
