@@ -30,8 +30,8 @@ const sheet_name = "ranking.svg"
 type Failure = bad_input(Text) | write_failed(Text)
 
 fn read_survey(file: cli.File) -> Survey {
-  text = io.read_text(file.path()) catch e { fail Failure.bad_input(e.unquoted()) }
-  rings = outlines.parse(text) catch mistake {
+  bytes = io.read(file.path()) catch e { fail Failure.bad_input(e.unquoted()) }
+  rings = outlines.parse(outlines.decode(bytes)) catch mistake {
     fail Failure.bad_input("{file.text()}: line {mistake.line}: {mistake.problem.message}")
   }
 

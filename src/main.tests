@@ -111,6 +111,8 @@ test "bad input is refused" with scenarios {
     expect run_command("x --favor area") == refusal("x: no such file or folder")
     expect run_command("swapped --favor area")
       == refusal("swapped: line 2: a latitude is from -90 to 90, and comes before its longitude")
+    write_file("latin", concat(["# Ivory Coast\noutline C", [0xf4], "te\n0 0\n0 1\n1 1"]))
+    expect run_command("latin --favor area") == refusal("latin: line 2: this line isn't UTF-8 text")
     expect run_command("flat --favor area")
       == refusal("flat: the outlines enclose no area (each edge goes the short way round)")
     expect run_command("pacific").exit_code == 2

@@ -5,6 +5,7 @@ import ./globe { Place, half_turn }
 pub data Ring { is_hole: Bool = false, corners: List<Place> }
 
 pub table Problem | message: Str {
+  not_utf8        | "this line isn't UTF-8 text"
   no_outline      | "expected a line that says `outline` first"
   not_a_corner    | "expected `outline`, `hole`, or a latitude and a longitude in degrees"
   bad_latitude    | "a latitude is from -90 to 90, and comes before its longitude"
@@ -19,8 +20,12 @@ pub data Mistake { line: Int, problem: Problem }
 data Draft { ring: Ring, heading_line: Int, corner_lines: List<Int> = [] }
 
 fn parse_corner(text: Str, line: Int) -> Place {
-  spaced = text.replace(",", " ")
-  words = spaced.words().list()
+  // A comma anywhere but between the two numbers may stand for a missing one, or a decimal point.
+  words: List<Str> = match text.cut(',') {
+    (before, some(after)) => [before.trim(), after.trim()]
+    (_, none) => text.words().list()
+  }
+
   [first, second] = words else fail Mistake { line, problem: :not_a_corner }
   latitude = first.to_float() else fail Mistake { line, problem: :not_a_corner }
   longitude = second.to_float() else fail Mistake { line, problem: :not_a_corner }
@@ -33,7 +38,17 @@ fn parse_corner(text: Str, line: Int) -> Place {
   }
 }
 
+// A ring has three corners or more, and no edge whose direction would be a guess.
+pub spec fn is_well_formed(ring: Ring) -> Bool {
+  ring.corners.size >= 3 and every at, corner in ring.corners {
+    (ring.corners[(at + 1) % ring.corners.size].longitude - corner.longitude).abs() != half_turn
+  }
+}
+
 fn Draft.checked_ring(self) -> Ring {
+  claim succeeds == is_well_formed(@ring)
+  claim if succeeds { result == @ring }
+
   corners = @ring.corners
   if corners.size < 3 {
     fail Mistake { line: @heading_line, problem: :too_few_corners }
@@ -49,7 +64,19 @@ fn Draft.checked_ring(self) -> Ring {
   @ring
 }
 
+pub fn decode(bytes: [u8]) -> Str {
+  bytes.utf8() else {
+    at = bytes.split('\n').list().find_where(line => line.utf8() is none)
+      else panic("text that isn't UTF-8 has a line that isn't")
+    fail Mistake { line: at + 1, problem: :not_utf8 }
+  }
+}
+
 pub fn parse(text: Str) -> List<Ring> {
+  claim if succeeds {
+    every ring in result { is_well_formed(ring) }
+  }
+
   var drafts = List<Draft>()
   for index, whole_line in text.trim_prefix("\u{feff}").lines() {
     line = index + 1

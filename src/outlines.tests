@@ -28,6 +28,48 @@ test "a corner is exactly two numbers" {
   expect parse("outline\n{corner}") fails Mistake { line: 2, problem: :not_a_corner }
 }
 
+test "a comma only goes between a corner's numbers" {
+  expect parse_corner(each("1,2", " 1 , 2 ", "1,\t2"), 1) == place(1.0, 2.0)
+  corner = each("10,,20", ",5 10", "10 ,5,", "10 20,", "1,2,3", "1 2,3", ",")
+  expect parse("outline\n{corner}") fails Mistake { line: 2, problem: :not_a_corner }
+}
+
+type Filler = blank | comment | corner | ring
+
+// Returns sound lines that may go anywhere in a ring.
+table lines_of(filler: Filler) -> Str {
+  :blank   => " \r\n"
+  :comment => "# 1 2\n"
+  :corner  => "3, 4 # a cape\n"
+  :ring    => "1 1\n1 2\n2 2\nhole lake\n1 1\n1 2\n2 2\n"
+}
+
+test "a mistake is reported with its own line, whatever sound lines are around it" (
+  before: List<Filler>,
+  after: List<Filler>,
+) {
+  head = "outline\n" + (before + [Filler.ring]).map(lines_of).join("")
+  tail = ([Filler.ring] + after).map(lines_of).join("")
+  expect parse(head + tail) succeeds
+
+  for (bad, problem) in [
+    ("1 2 3\n", Problem.not_a_corner),
+    ("91 0\n", Problem.bad_latitude),
+    ("0 361\n", Problem.bad_longitude),
+    ("hole\n0 0\n0 1\noutline\n", Problem.too_few_corners),
+    ("0 10\n# 0 100\n0 -170\n", Problem.no_short_way),
+  ] {
+    found: Mistake? = {
+      _ = parse(head + bad + tail)
+      none
+    } catch mistake {
+      some(mistake)
+    }
+
+    expect found == Mistake { line: head.count("\n") + 1, problem }
+  }
+}
+
 test "any two numbers are a corner or a mistake" (latitude: F64, longitude: F64) {
   is_read = {
     _ = parse_corner("{latitude} {longitude}", 1)
