@@ -20,7 +20,11 @@ pub fn meridian(angle: Int) -> Longitude {
 }
 
 // Returns how far east `to` is from `from`, the short way round. It's negative if that's west.
-pub fn offset(from: Longitude, to: Longitude) -> Longitude { meridian(to - from) }
+pub fn offset(from: Longitude, to: Longitude) -> Longitude {
+  claim (from + result - to) % full_turn == 0
+
+  meridian(to - from)
+}
 
 pub fn radians(angle: Int) -> F64 { F64(angle) * (pi / F64(half_turn)) }
 

@@ -100,14 +100,12 @@ fn best_center(survey: Survey, projection: Projection, favor: Favor) -> Entry {
   (south, north) = survey.latitudes()
   var best = try_center(survey, Chart.new(projection, survey.middle(), spread), favor)
   for center in starting_centers(survey, south, north) {
-    invariant is_fit_to_keep(best, survey, projection)
-    invariant every scores.judge(_, _, _) returned tried { not is_beaten(best.verdict, tried) }
-
     _ = challenge(edit best, try_center(survey, Chart.new(projection, center, spread), favor))
   }
 
   (height, width) = (north - south, survey.region.span.width)
   for halving in 0..=halvings {
+    // `best` only ever gives way to a fairer map, so it stays the fairest of all that were judged.
     invariant is_fit_to_keep(best, survey, projection)
     invariant every scores.judge(_, _, _) returned tried { not is_beaten(best.verdict, tried) }
 
@@ -115,14 +113,10 @@ fn best_center(survey: Survey, projection: Projection, favor: Favor) -> Entry {
     run = max(width, height / 4) / (4 << halving)
     var has_moved = true
     while has_moved {
-      invariant is_fit_to_keep(best, survey, projection)
       invariant every scores.judge(_, _, _) returned tried { not is_beaten(best.verdict, tried) }
 
       has_moved = false
       for (up, right) in [(rise, 0), (-rise, 0), (0, run), (0, -run)] {
-        invariant is_fit_to_keep(best, survey, projection)
-        invariant every scores.judge(_, _, _) returned tried { not is_beaten(best.verdict, tried) }
-
         from = best.chart.center
         latitude = Latitude.of(from.latitude + up) else continue
         center = Place { latitude, longitude: globe.meridian(from.longitude + right) }

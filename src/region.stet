@@ -66,6 +66,7 @@ pub fn Region.new(rings: [Ring]) -> Region {
 
   var all_edges = List<Edge>()
   for number, ring in rings {
+    // No edge of an earlier ring is left out.
     invariant every done in 0..number {
       has_edges(all_edges, rings[done], done, rings[done].corners.size)
     }
@@ -74,8 +75,6 @@ pub fn Region.new(rings: [Ring]) -> Region {
       invariant every done in 0..number {
         has_edges(all_edges, rings[done], done, rings[done].corners.size)
       }
-
-      invariant has_edges(all_edges, ring, number, at)
 
       all_edges.push(Edge.between(corner, ring.corners[(at + 1) % ring.corners.size], number))
     }
@@ -95,7 +94,6 @@ pub fn Region.new(rings: [Ring]) -> Region {
     } by {
       spec edge = Edge.between(from, ring.corners[(at + 1) % ring.corners.size], number)
       prove all_edges.has(edge)
-      prove ring.is_hole or parts.has(edge.span)
     }
   }
 
