@@ -18,11 +18,13 @@
 
 ## Other rules
 - The globe is a sphere of radius 6,371 km, and corners are rounded to a millionth of a degree.
-- A longitude may be from -360 to 360. A comma may separate a corner's numbers.
+- A longitude may be from -360 to 360. One comma may separate a corner's numbers, and any other is
+  a mistake.
 - A corner at a pole keeps its longitude, so a wedge whose sides are meridians has two corners there.
 - A ring that crosses itself holds what it goes round an odd number of times. One that halves the
   globe exactly holds the north pole.
-- Outlines that enclose no area are refused, as is an edge of exactly 180° of longitude.
+- An edge of exactly 180° of longitude is refused. So are outlines that together enclose no area,
+  which is the one mistake that has no line.
 - North is up at every map's center. There are no tilted cylinders or cones.
 - A center's latitude is the standard parallel of Bonne and of the cylinders. A cone's two parallels
   are either side of it, by the standard deviation of the region's latitudes. For Mollweide and
@@ -34,6 +36,7 @@
   no map can show one that reaches where it's infinite. These get no score, and a picture of the
   globe in place of a close-up.
 - Whether a map fits is judged by the outlines, even where a later hole has erased part of one.
+  A hole's rim counts too, where the region touches it.
 - Scores that agree to a billionth are a tie, which goes to azimuthal maps, then cones, then the rest.
 - The close-ups share one tint scale, which is fitted to the winner. The globes share a fixed one.
 - A pixel is counted by the place at its middle. An islet that no middle falls in is still inked.

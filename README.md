@@ -43,22 +43,39 @@ holds the pole on its smaller side. Where rings overlap, the later one decides.
 
 ## What's proved, and what's tested
 Proved, for calls that return:
-- Each pixel is counted exactly once, as inside, outside or off the globe. It's off the globe just
-  when the projection finds no place for it, and inside just when the region holds that place.
+- Each pixel is counted exactly once, as inside, outside or off the globe, and a picture's counts add
+  up to its pixels. A pixel is off the globe just when the projection finds no place for it, and
+  inside just when the region holds that place. Finding the place, and whether the region holds it,
+  are only tested.
 - An edge joins its corners the short way round, and where it crosses a meridian doesn't depend on
   where the date line is.
-- A map that's cut open along a meridian is called whole only if the cut misses the region's span of
-  longitude. No edge that the span was made from then runs off one side and back in at the other.
-- Sorting the maps loses none. It puts whole maps above cut ones, those above maps that can't show the
-  region, and lower scores first within each. One center replaces another just when it's fairer.
+- If a map that's cut open along a meridian is ranked as whole, no edge of your outlines runs off one
+  side of it and back in at the other. The proof goes from the rings that were read to each corner's
+  longitude from the map's center. That the formulas then draw no tear is only tested, as is which
+  projections have such a cut, and whether a region is whole on the others.
+- The ranking has each projection once, with the verdict for the center that it names. It puts whole
+  maps above cut ones, those above maps that can't show the region, and lower scores first.
+- No map that the search tried, of any projection at any center, would rank above the pick. The
+  scores that this goes by are only tested.
+- The pick is ranked as whole unless the region's span of longitude goes right round the globe. That
+  the span is no wider than it has to be is only tested.
+- Every ring that's accepted has three corners or more, and no edge of exactly 180° of longitude.
 
 Only tested:
 - The projections and their stretching, against textbook examples, round trips and measurements.
-- Which places a region holds, the making of its span from its outlines, and whether it fits on an
-  azimuthal or transverse map.
-- The weighting by true area, and the scores. They come from a few thousand samples, and are within
-  0.1% of the exact values on the regions tested.
+- Which places a region holds, and whether a map can show it.
+- The weighting by true area, against exact areas, including 10,000 islets and a comb of 5,000 capes.
+  Where very many corners share their meridians with many edges, the area is an estimate.
+- The scores, which come from a few thousand samples. They're within 0.1% of exact or far finer
+  integrals on the regions tested, which include cones, cylinders, Bonne and Mollweide up to a pole.
+  Stretching within an island that's under a 500th of the region's extent may be missed.
 - The search for a center, which is local and could miss a better one far away.
-- Reading the outlines, and the colors, files and text that come out.
+- The pictures. On one region, each pixel of all twelve maps is compared with a plain model, at both
+  zooms and for both choices of `--favor`. The model shares the projections, frames and palette.
+- That each file, printed row and card on the sheet belongs to the map that it names.
+- The numbers that are read from the outlines, and the line that's given for a mistake.
+
+The program isn't proved never to panic. Indexes and whole-number arithmetic that the compiler
+couldn't prove safe are checked at run time.
 
 A coast of a million corners takes about 15 seconds. `--width 8000` takes 90 seconds and 2 GB.
