@@ -55,7 +55,7 @@ Proved, for calls that return:
   projections have such a cut, and whether a region is whole on the others.
 - The ranking has each projection once, with the verdict for the center that it names. It puts whole
   maps above cut ones, those above maps that can't show the region, and lower scores first.
-- No map that the search tried, of any projection at any center, would rank above the pick. The
+- No map that the search tried, of any projection at any center, beats the pick by that order. The
   scores that this goes by are only tested.
 - The pick is ranked as whole unless the region's span of longitude goes right round the globe. That
   the span is no wider than it has to be is only tested.

@@ -59,3 +59,12 @@ test "a center whose latitude makes no difference is level with the region" {
   best = best_center(wedge, each(:transverse_mercator, :mollweide, :mercator), :area)
   expect best.chart.center.latitude == wedge.middle().latitude
 }
+
+test "a tie goes to azimuthal maps, then cones, then the rest" {
+  // This region is so small that every map with a true point in it scores 0.
+  entries = rank(survey_of(box(0.0, 0.00001, 0.0, 0.00001)), :area)
+  tied = entries.filter(entry => entry.unfairness() == (0, 0)).map(entry => entry.chart.projection)
+  expect tied == Projection.all.filter(projection => projection != :mollweide)
+  expect tied[..4].all(projection => not projection.has_seam)
+  expect tied[4..6] == [Projection.albers, :conformal_conic]
+}
