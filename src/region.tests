@@ -26,6 +26,11 @@ test "Antarctica may be closed through the pole, as many data sets have it" {
     == [Run { south: -90 * degree, north: -70 * degree }]
 }
 
+test "the southern hemisphere may be closed through the south pole" {
+  region = region_of("outline\n0 -180\n0 -60\n0 60\n0 180\n-90 180\n-90 -180")
+  expect region.runs_along(0) == [Run { south: -90 * degree, north: 0 }]
+}
+
 test "an island in a lake is land, and a hole adds nothing where it sticks out" {
   lake = box(10.0, 30.0, 10.0, 50.0, "hole")
   region = region_of(box(0.0, 40.0, 0.0, 40.0) + lake + box(15.0, 25.0, 15.0, 25.0))
