@@ -31,6 +31,36 @@ test "the southern hemisphere may be closed through the south pole" {
   expect region.runs_along(0) == [Run { south: -90 * degree, north: 0 }]
 }
 
+// In degrees.
+type CoastLatitude = Int where -89 <= it <= 89
+
+// Returns an outline along a coast whose corners are 24 degrees apart, going east from `west`. Each
+// end of the coast is joined to a corner at the pole.
+fn closed_through(pole: Latitude, coast: [Int], west: Longitude, is_reversed: Bool) -> Text {
+  longitudes =
+    List.filled_by(coast.size, at => globe.degrees(globe.meridian(west + at * 24 * degree)))
+  corners = List.filled_by(coast.size, at => "{coast[at]} {longitudes[at]}")
+    + [coast.size - 1, 0].map(at => "{globe.degrees(pole)} {longitudes[at]}")
+  "outline\n{(if is_reversed { corners.reversed() } else { corners }).join("\n")}"
+}
+
+fn run_between(one: Latitude, other: Latitude) -> Run {
+  Run { south: min(one, other), north: max(one, other) }
+}
+
+test "a coast round the globe that's closed through a pole holds that pole's side, however large" (
+  coast: [CoastLatitude; 16],
+  west: Longitude,
+  is_reversed: Bool,
+) {
+  pole = each(-90, 90) * degree
+  region = region_of(closed_through(pole, coast.map(it => Int(it)), west, is_reversed))
+  for at in 0..15 {
+    expect region.runs_along(globe.meridian(west + at * 24 * degree))
+      == [run_between(pole, coast[at] * degree)]
+  }
+}
+
 test "an island in a lake is land, and a hole adds nothing where it sticks out" {
   lake = box(10.0, 30.0, 10.0, 50.0, "hole")
   region = region_of(box(0.0, 40.0, 0.0, 40.0) + lake + box(15.0, 25.0, 15.0, 25.0))
