@@ -22,7 +22,7 @@
   a mistake.
 - A corner at a pole keeps its longitude, so a wedge whose sides are meridians has two corners there.
 - A ring that crosses itself holds what it goes round an odd number of times. One that halves the
-  globe exactly holds the north pole.
+  globe exactly holds the north pole, unless it's closed through the south one.
 - An edge of exactly 180° of longitude is refused. So are outlines that together enclose no area,
   which is the one mistake that has no line.
 - North is up at every map's center. There are no tilted cylinders or cones.

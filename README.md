@@ -39,7 +39,8 @@ corner: a latitude and then a longitude in degrees, with south and west negative
 
 The last corner joins the first. Edges are straight in latitude and longitude and go the short way
 round, so one that spans 180° or more needs a corner along the way. A ring that goes round the globe
-holds the pole on its smaller side. Where rings overlap, the later one decides.
+holds the pole on its smaller side, unless it's closed by going to a pole and back along one
+meridian, when it holds that pole. Where rings overlap, the later one decides.
 
 ## What's proved, and what's tested
 Proved, for calls that return:

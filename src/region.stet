@@ -4,8 +4,9 @@
 // north pole, or an even number if the ring holds that pole. Of the rings that a place is within,
 // the last decides: it's in the region if that one is an outline, and not if it's a hole.
 import ./edges { Edge }
-import ./globe { Latitude, Longitude, Place, full_turn, quarter_turn, radians }
+import ./globe { Latitude, Longitude, Place, quarter_turn }
 import ./outlines { Ring }
+import ./poles
 import ./span { Span }
 
 data RingFacts { is_hole: Bool, holds_north_pole: Bool }
@@ -18,22 +19,6 @@ pub type Region {
 
 // The part of a meridian from `south` up to `north`.
 pub data Run { south: Latitude, north: Latitude }
-
-// A ring that goes round the globe holds the pole on its smaller side. Others hold neither.
-fn holds_north_pole(corners: [Place]) -> Bool {
-  var turned = 0, area_from_equator = 0.0
-  for at, corner in corners {
-    next = corners[(at + 1) % corners.size]
-    offset: Int = globe.offset(corner.longitude, next.longitude)
-    (from, to) = (radians(corner.latitude), radians(next.latitude))
-    half_rise = (to - from) / 2.0
-    taper = if half_rise == 0.0 { 1.0 } else { half_rise.sin() / half_rise }
-    turned += offset
-    area_from_equator += radians(offset) * (from + half_rise).sin() * taper
-  }
-
-  (turned / full_turn) % 2 != 0 and area_from_equator / F64(turned) >= 0.0
-}
 
 // On a map around `center`, each corner of each outline is as far east or west of the one before as
 // it is on the globe. So no edge runs off one side and back in at the other.
@@ -99,7 +84,10 @@ pub fn Region.new(rings: [Ring]) -> Region {
 
   Region {
     rings: rings.map(ring => {
-      RingFacts { is_hole: ring.is_hole, holds_north_pole: holds_north_pole(ring.corners) }
+      RingFacts {
+        is_hole: ring.is_hole,
+        holds_north_pole: poles.held_by(ring.corners) == quarter_turn,
+      }
     }),
     index: edges.Index.new(all_edges),
     span: whole,

@@ -61,6 +61,12 @@ test "a coast round the globe that's closed through a pole holds that pole's sid
   }
 }
 
+test "a cape that reaches the far pole doesn't change which side a ring holds" {
+  tip = each("-90 5", "-90 0\n-90 10", "-90 0\n-90 0")
+  region = region_of("outline\n60 0\n{tip}\n60 10\n60 120\n60 -120")
+  expect region.runs_along(100 * degree) == [Run { south: 60 * degree, north: 90 * degree }]
+}
+
 test "an island in a lake is land, and a hole adds nothing where it sticks out" {
   lake = box(10.0, 30.0, 10.0, 50.0, "hole")
   region = region_of(box(0.0, 40.0, 0.0, 40.0) + lake + box(15.0, 25.0, 15.0, 25.0))

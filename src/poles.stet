@@ -1,0 +1,52 @@
+// What a ring that goes round the globe does at the poles.
+import ./globe { Latitude, Place, full_turn, quarter_turn, radians }
+
+// Returns how far east the edge that leaves this corner goes.
+fn offset_after(corners: [Place], at: Int) -> Int {
+  globe.offset(corners[at].longitude, corners[(at + 1) % corners.size].longitude)
+}
+
+// Returns how many times the ring goes round the globe eastward.
+fn laps(corners: [Place]) -> Int {
+  var turned = 0
+  for at in 0..corners.size { turned += offset_after(corners, at) }
+  turned / full_turn
+}
+
+// Returns whether the ring reaches the pole, and only by going there and back along one meridian.
+fn is_slit_to(corners: [Place], pole: Latitude) -> Bool {
+  tip = corners.first_where(corner => corner.latitude == pole) else return false
+  for at, corner in corners {
+    next = corners[(at + 1) % corners.size]
+    if pole != corner.latitude and pole != next.latitude { continue }
+    if corner.longitude != tip.longitude or next.longitude != tip.longitude { return false }
+  }
+
+  true
+}
+
+// Returns the area between the equator and a ring, which is positive where it goes east in the
+// north.
+fn area_from_equator(corners: [Place]) -> F64 {
+  var area = 0.0
+  for at, corner in corners {
+    (from, to) = (radians(corner.latitude), radians(corners[(at + 1) % corners.size].latitude))
+    half_rise = (to - from) / 2.0
+    taper = if half_rise == 0.0 { 1.0 } else { half_rise.sin() / half_rise }
+    area += radians(offset_after(corners, at)) * (from + half_rise).sin() * taper
+  }
+
+  area
+}
+
+// A ring that goes round the globe holds the pole that it's slit to, which is how data sets close
+// one, or else the pole on its smaller side. Others hold neither.
+pub fn held_by(corners: [Place]) -> Latitude? {
+  count = laps(corners)
+  if count % 2 == 0 { return none }
+  if [-quarter_turn, quarter_turn].filter(pole => is_slit_to(corners, pole)) is [only] {
+    return only
+  }
+
+  if area_from_equator(corners) / F64(count) >= 0.0 { quarter_turn } else { -quarter_turn }
+}
