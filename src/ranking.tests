@@ -20,6 +20,12 @@ test "long regions get the maps that the textbooks advise" {
   expect winner(box(-55.0, -18.0, -74.0, -68.0), :shape).projection == :transverse_mercator
 }
 
+test "East Antarctica, with two corners at the pole, is whole on a cone" {
+  set_time_limit(120s)
+  wedge = "outline\n-66 -30\n-66 70\n-66 165\n-90 165\n-90 -30"
+  expect winner(wedge, :shape).projection == :conformal_conic
+}
+
 test "a region on the date line is ranked as it would be anywhere else, and is never cut" {
   set_time_limit(120s)
   home = rank(survey_of(box(40.0, 60.0, -30.0, -5.0) + box(35.0, 45.0, 5.0, 20.0)), :area)
