@@ -61,6 +61,25 @@ test "a coast round the globe that's closed through a pole holds that pole's sid
   }
 }
 
+type FromEquator = Int where 0 <= it <= 89
+type CoastSize = Int where 2 <= it <= 15
+
+test "a polar wedge of any width holds and spans just its own longitudes" (
+  from_equator: [FromEquator; 15],
+  size: CoastSize,
+  west: Longitude,
+  is_reversed: Bool,
+) {
+  side = each(-1, 1)
+  (pole, coast) = (side * quarter_turn, from_equator[..size].map(it => side * it))
+  region = region_of(closed_through(pole, coast, west, is_reversed))
+  expect region.span == Span { west, width: (size - 1) * 24 * degree }
+  for at in 0..15 {
+    expect region.runs_along(globe.meridian(west + at * 24 * degree))
+      == if at < size - 1 { [run_between(pole, coast[at] * degree)] } else { [] }
+  }
+}
+
 test "a cape that reaches the far pole doesn't change which side a ring holds" {
   tip = each("-90 5", "-90 0\n-90 10", "-90 0\n-90 0")
   region = region_of("outline\n60 0\n{tip}\n60 10\n60 120\n60 -120")
