@@ -21,6 +21,7 @@
 - A longitude may be from -360 to 360. One comma may separate a corner's numbers, and any other is
   a mistake.
 - A corner at a pole keeps its longitude, so a wedge whose sides are meridians has two corners there.
+  It needs none between them however wide it is, unless it's exactly 180° or has most of the globe.
 - A ring that crosses itself holds what it goes round an odd number of times. One that halves the
   globe exactly holds the north pole, unless it's closed through the south one.
 - An edge of exactly 180° of longitude is refused. So are outlines that together enclose no area,

@@ -1,5 +1,6 @@
 // Reads the editor's file of outlines. README.md describes the format.
 import ./globe { Place, half_turn }
+import ./poles
 
 // A closed line: its last corner joins its first.
 pub data Ring { is_hole: Bool = false, corners: List<Place> }
@@ -35,6 +36,15 @@ fn parse_corner(text: Str, line: Int) -> Place {
   Place {
     latitude: globe.from_degrees(latitude),
     longitude: globe.meridian(globe.from_degrees(longitude)),
+  }
+}
+
+fn Draft.close_at_pole(edit self) {
+  detour = poles.detour(@ring.corners) else return
+  line = @corner_lines[detour.after]
+  for corner in reverse detour.corners {
+    @ring.corners.insert(detour.after + 1, corner)
+    @corner_lines.insert(detour.after + 1, line)
   }
 }
 
@@ -94,5 +104,6 @@ pub fn parse(text: Str) -> List<Ring> {
 
   if drafts.is_empty() { fail Mistake { line: 1, problem: :no_outline } }
 
+  for edit draft in drafts { draft.close_at_pole() }
   drafts.map(draft => draft.checked_ring())
 }

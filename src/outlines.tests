@@ -80,3 +80,15 @@ test "any two numbers are a corner or a mistake" (latitude: F64, longitude: F64)
 
   expect is_read == (latitude.abs() <= 90.0 and longitude.abs() <= 360.0)
 }
+
+test "half a turn is still a mistake in a wide polar wedge, and is reported with its line" {
+  expect parse("outline\n-90 0\n-90 200\n-66 200\n-66 190\n-66 10\n-66 0") fails Mistake {
+    line: 5,
+    problem: :no_short_way,
+  }
+
+  expect parse("outline\n-66 180\n-66 90\n-66 0\n-90 0\n-90 180") fails Mistake {
+    line: 5,
+    problem: :no_short_way,
+  }
+}

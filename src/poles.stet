@@ -1,5 +1,5 @@
 // What a ring that goes round the globe does at the poles.
-import ./globe { Latitude, Place, full_turn, quarter_turn, radians }
+import ./globe { Latitude, Place, full_turn, half_turn, quarter_turn, radians }
 
 // Returns how far east the edge that leaves this corner goes.
 fn offset_after(corners: [Place], at: Int) -> Int {
@@ -49,4 +49,30 @@ pub fn held_by(corners: [Place]) -> Latitude? {
   }
 
   if area_from_equator(corners) / F64(count) >= 0.0 { quarter_turn } else { -quarter_turn }
+}
+
+// Corners to put in after the one at `after`.
+pub data Detour { after: Size, corners: List<Place> }
+
+// A wedge that's wider than half a turn is closed at its pole by an edge that has no length. Going
+// the short way round, that edge would pass through all the longitudes that the wedge leaves free.
+// Returns corners that take it back the way that the wedge came, which encloses the same places.
+pub fn detour(corners: [Place]) -> Detour? {
+  (pole, count) = (try held_by(corners), laps(corners))
+  along_pole = List.filled_by(corners.size, at => at).filter(at => {
+    corners[at].latitude == pole and corners[(at + 1) % corners.size].latitude == pole
+  })
+
+  after = try along_pole.max_by(at => offset_after(corners, at) * count)
+  offset = offset_after(corners, after)
+  if count.abs() != 1 or offset * count <= 0 or offset == -half_turn { return none }
+
+  way_back = offset - count * full_turn
+  Detour {
+    after,
+    corners: [1, 2].map(thirds => Place {
+      latitude: pole,
+      longitude: globe.meridian(corners[after].longitude + way_back * thirds / 3),
+    }),
+  }
 }
