@@ -26,6 +26,12 @@ test "East Antarctica, with two corners at the pole, is whole on a cone" {
   expect winner(wedge, :shape).projection == :conformal_conic
 }
 
+test "a county that a large hole trims gets the map that it would if it were drawn so" {
+  set_time_limit(120s)
+  trimmed = box(50.0, 50.2, 10.0, 10.2) + box(50.1, 90.0, 0.0, 20.0, "hole")
+  expect winner(trimmed, :area).projection == winner(box(50.0, 50.1, 10.0, 10.2), :area).projection
+}
+
 test "a region on the date line is ranked as it would be anywhere else, and is never cut" {
   set_time_limit(120s)
   home = rank(survey_of(box(40.0, 60.0, -30.0, -5.0) + box(35.0, 45.0, 5.0, 20.0)), :area)
