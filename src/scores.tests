@@ -131,6 +131,30 @@ test "Bonne's and Mollweide's scores match a fine integral of their stretching, 
   check_errors(score(survey_of(box(south, north, 150.0, 210.0)), chart, :area), 0.0, square.sqrt())
 }
 
+type Degrees = Int where 1 <= it <= 40
+type Halvings = Int where 0 <= it <= 8
+
+test "the scores are the region's own, however far north and south its rings reach" (
+  halvings: Halvings,
+  outline_reach: Degrees,
+  hole_reach: Degrees,
+) {
+  set_time_limit(120s)
+  (south, size) = (1.0, 8.0 / F64(1 << halvings))
+  (north, beyond) = (south + size, F64(outline_reach + hole_reach))
+  trimmed = survey_of(
+    box(south - F64(outline_reach), north + F64(outline_reach), 0.0, size)
+      + box(north, north + beyond, -10.0, 20.0, "hole")
+      + box(south - beyond, south, -10.0, 20.0, "hole")
+  )
+  plain = survey_of(box(south, north, 0.0, size))
+  for projection in Projection.all {
+    chart = Chart.new(projection, plain.middle(), plain.spread())
+    expected = score(plain, chart, :area)
+    check_errors(score(trimmed, chart, :area), expected.area_error, expected.shape_error)
+  }
+}
+
 test "a map centered on Greenwich cuts a region on the date line" {
   survey = survey_of(box(10.0, 20.0, 170.0, 190.0))
   projection = each(Projection.all.filter(it => it.has_seam))
