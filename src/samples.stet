@@ -4,7 +4,7 @@
 // grid. Each cell that gets any becomes one sample, at its center of area.
 import ./globe { Latitude, Place, quarter_turn, radians }
 import ./outlines { Ring }
-import ./region { Region }
+import ./region { Region, Run }
 import ./span { eastward }
 
 // The area is on a globe of radius 1.
@@ -13,7 +13,7 @@ pub data Sample { place: Place, area: F64 }
 const grid_size = 512
 const strips_per_ring = 16
 const fewest_breaks = 4096           // that thinning leaves, roughly
-const most_edge_visits = 32_000_000  // about a second's work
+const most_edge_visits = 32_000_000  // about a second's work, in each of two passes
 const enough_samples = 2000
 const blocks_from_pole = 8  // how far a block has to be from a pole, in its own heights
 
@@ -72,15 +72,23 @@ fn strip_breaks(region: Region, rings: [Ring], edge_budget: Int) -> List<Int> {
   breaks
 }
 
-// Returns latitudes that the region lies between.
-fn latitude_range(region: Region, rings: [Ring]) -> (Int, Int) {
-  poles = [-quarter_turn, quarter_turn].filter(latitude => {
-    region.contains(Place { latitude, longitude: 0 })
-  })
+// Returns the region's parts along the middle of the strip that ends at this break.
+fn runs_in_strip(region: Region, breaks: [Int], at: Int) -> List<Run> {
+  region.runs_along(region.span.meridian_at((breaks[at - 1] + breaks[at]) / 2))
+}
 
-  latitudes = rings.flat_map(ring => ring.corners.map(corner => Int(corner.latitude))) + poles
-  (some(south), some(north)) = (latitudes.min(), latitudes.max()) else panic("there are no corners")
-  (south, north)
+// Returns how far south and north the strips find the region, or none if they find nothing. Its
+// rings may reach much farther, where a hole sticks out or has erased part of an outline.
+fn latitude_range(region: Region, breaks: [Int]) -> (Int, Int)? {
+  var south: Int = quarter_turn, north: Int = -quarter_turn
+  for at in 1..breaks.size {
+    for run in runs_in_strip(region, breaks, at) {
+      south = min(south, run.south)
+      north = max(north, run.north)
+    }
+  }
+
+  if south < north { (south, north) } else { none }
 }
 
 // Strips that lie side by side: their total width, and the sum of each one's width times its two
@@ -101,10 +109,11 @@ fn Strips.between(self, south: Latitude, north: Latitude) -> Cell {
 // The finest grid. Its cells go row by row from the south-west.
 data Grid { bottom: Int, row_height: Int, cells: List<Cell> }
 
-fn fill_grid(region: Region, rings: [Ring], edge_budget: Int) -> Grid {
-  (bottom, top) = latitude_range(region, rings)
-  row_height = (top - bottom) / grid_size + 1
+// Returns none if the region has no area.
+fn fill_grid(region: Region, rings: [Ring], edge_budget: Int) -> Grid? {
   breaks = strip_breaks(region, rings, edge_budget)
+  (bottom, top) = try latitude_range(region, breaks)
+  row_height = (top - bottom) / grid_size + 1
 
   // A run's two ends are added at once. For the rows between them, `changes` only says where the
   // strip begins and ends, so that a long run costs no more than a short one.
@@ -114,7 +123,7 @@ fn fill_grid(region: Region, rings: [Ring], edge_budget: Int) -> Grid {
     (west, east) = (breaks[at - 1], breaks[at])
     column = west * grid_size / region.span.width
     strip = Strips { width: east - west, moment: (east - west) * (west + east) }
-    for run in region.runs_along(region.span.meridian_at((west + east) / 2)) {
+    for run in runs_in_strip(region, breaks, at) {
       (first, last) = ((run.south - bottom) / row_height, (run.north - 1 - bottom) / row_height)
       first_top = min(run.north, bottom + (first + 1) * row_height)
       cells[first * grid_size + column].add(strip.between(run.south, first_top))
@@ -171,7 +180,7 @@ fn Grid.merged(self, block: Int) -> List<Cell> {
 
 // Returns no samples if the region has no area.
 pub fn of(region: Region, rings: [Ring], edge_budget: Int = most_edge_visits) -> List<Sample> {
-  fine = fill_grid(region, rings, edge_budget)
+  fine = fill_grid(region, rings, edge_budget) else return []
   var block = 8, cells = fine.merged(block)
   while cells.size < enough_samples and block > 1 {
     block /= 2
