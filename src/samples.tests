@@ -105,6 +105,26 @@ test "a coast that's too fine for the budget is still measured closely" {
   )
 }
 
+// Returns the area that's found for 5,000 thin islands, as a share of their true area. The budget
+// is too small to measure each, as it is when thousands of other edges cross the same meridians.
+fn share_found(pitch: F64, width: F64) -> F64 {
+  islands = List.filled_by(5000, step => {
+    (west, east) = (F64(step) * pitch, F64(step) * pitch + width)
+    "outline\n0 {west}\n1 {west}\n1 {east}\n0 {east}\n"
+  })
+
+  bars = List.filled_by(10, row => box(F64(row + 2), F64(row + 2) + 0.01, 0.0, 5000.0 * pitch))
+  rings = outlines.parse((islands + bars).join(""))
+  found = of(Region.new(rings), rings, edge_budget: 1)
+  total(found.filter(sample => sample.place.latitude < 1_500_000))
+    / box_area(0.0, 1.0, 5000.0 * width)
+}
+
+test "a row of thin islands that's too fine for the budget isn't weighed as if it were solid" {
+  set_time_limit(120s)
+  expect is_close(share_found(0.011, 0.002), 1.0, 0.1)
+}
+
 test "a region with no area has no samples" {
   expect samples_of(
     each("outline\n0 0\n1 0\n2 0", "outline\n0 0\n0 1\n0 2", cap(9.0) + cap(8.0, "hole"))
