@@ -125,6 +125,18 @@ test "a row of thin islands that's too fine for the budget isn't weighed as if i
   expect is_close(share_found(0.011, 0.002), 1.0, 0.1)
 }
 
+type Tenths = Int where 1 <= it <= 9
+type Pitch = Int where 100 <= it <= 3000  // in hundred-thousandths of a degree
+
+test "the estimate for a crowded region is fair, however its corners are spaced" (
+  pitch: Pitch,
+  land: Tenths,
+) {
+  set_time_limit(120s)
+  degrees = F64(pitch) / 100_000.0
+  expect is_close(share_found(degrees, degrees * F64(land) / 10.0), 1.0, 0.1)
+}
+
 test "a region with no area has no samples" {
   expect samples_of(
     each("outline\n0 0\n1 0\n2 0", "outline\n0 0\n0 1\n0 2", cap(9.0) + cap(8.0, "hole"))
