@@ -33,7 +33,7 @@ fn area_between(south: Latitude, north: Latitude, width: Int) -> F64 {
   height * radians(width)
 }
 
-// A strip is measured along its middle, so one with a corner in it can be wrong. But each strip
+// A strip is measured along one meridian, so one with a corner in it can be wrong. But each strip
 // costs as much as there are edges near it. This keeps every break where there are few edges, and
 // thins them where there are many, so that each one that's given costs at most `edges_per_break`.
 fn thinned(breaks: [Int], region: Region, edges_per_break: Int) -> List<Int> {
@@ -51,9 +51,15 @@ fn thinned(breaks: [Int], region: Region, edges_per_break: Int) -> List<Int> {
   kept
 }
 
-// Returns where one strip ends and the next begins, measured from the region's west end. Strips
-// follow the rings, so that an islet or a thin cape can't fall between them.
-fn strip_breaks(region: Region, rings: [Ring], edge_budget: Int) -> List<Int> {
+// A strip is measured along the meridian `probe`. All three are distances from the region's west
+// end.
+data Strip { west: Int, east: Int, probe: Int }
+
+// Its multiples have fractions that are spread evenly, and fall into step with no pattern.
+const golden_ratio = (1.0 + (5.0).sqrt()) / 2.0
+
+// Strips follow the rings, so that an islet or a thin cape can't fall between them.
+fn strips_of(region: Region, rings: [Ring], edge_budget: Int) -> List<Strip> {
   var wanted = List<Int>()
   for ring in rings {
     distances = ring.corners.map(corner => eastward(region.span.west, corner.longitude)).sorted()
@@ -69,20 +75,31 @@ fn strip_breaks(region: Region, rings: [Ring], edge_budget: Int) -> List<Int> {
   evenly = List.filled_by(grid_size + 1, step => (region.span.width * step).ceil_div(grid_size))
   var breaks = (evenly + thinned(wanted, region, edge_budget.ceil_div(wanted.size))).sorted()
   breaks.dedup()
-  breaks
+
+  // Where breaks were thinned out, a strip's middle may be land or sea far more often than the rest
+  // of it. So each such strip is measured at a different share of its width.
+  List.filled_by(breaks.size - 1, at => {
+    (west, east) = (breaks[at], breaks[at + 1])
+    is_thinned = wanted.get(wanted.partition_point(it => it <= west)) is some(next) and next < east
+    share = if is_thinned { F64(at) * golden_ratio % 1.0 } else { 0.5 }
+    Strip {
+      west,
+      east,
+      probe: west + (F64(east - west) * share).to_int_clamped(0, east - west - 1),
+    }
+  })
 }
 
-// Returns the region's parts along the middle of the strip that ends at this break.
-fn runs_in_strip(region: Region, breaks: [Int], at: Int) -> List<Run> {
-  region.runs_along(region.span.meridian_at((breaks[at - 1] + breaks[at]) / 2))
+fn Strip.runs(self, region: Region) -> List<Run> {
+  region.runs_along(region.span.meridian_at(@probe))
 }
 
 // Returns how far south and north the strips find the region, or none if they find nothing. Its
 // rings may reach much farther, where a hole sticks out or has erased part of an outline.
-fn latitude_range(region: Region, breaks: [Int]) -> (Int, Int)? {
+fn latitude_range(region: Region, strips: [Strip]) -> (Int, Int)? {
   var south: Int = quarter_turn, north: Int = -quarter_turn
-  for at in 1..breaks.size {
-    for run in runs_in_strip(region, breaks, at) {
+  for strip in strips {
+    for run in strip.runs(region) {
       south = min(south, run.south)
       north = max(north, run.north)
     }
@@ -111,19 +128,19 @@ data Grid { bottom: Int, row_height: Int, cells: List<Cell> }
 
 // Returns none if the region has no area.
 fn fill_grid(region: Region, rings: [Ring], edge_budget: Int) -> Grid? {
-  breaks = strip_breaks(region, rings, edge_budget)
-  (bottom, top) = try latitude_range(region, breaks)
+  slices = strips_of(region, rings, edge_budget)
+  (bottom, top) = try latitude_range(region, slices)
   row_height = (top - bottom) / grid_size + 1
 
   // A run's two ends are added at once. For the rows between them, `changes` only says where the
   // strip begins and ends, so that a long run costs no more than a short one.
   var cells = List.filled(grid_size * grid_size, Cell {})
   var changes = List.filled(grid_size * grid_size, Strips {})
-  for at in 1..breaks.size {
-    (west, east) = (breaks[at - 1], breaks[at])
+  for slice in slices {
+    (west, east) = (slice.west, slice.east)
     column = west * grid_size / region.span.width
     strip = Strips { width: east - west, moment: (east - west) * (west + east) }
-    for run in runs_in_strip(region, breaks, at) {
+    for run in slice.runs(region) {
       (first, last) = ((run.south - bottom) / row_height, (run.north - 1 - bottom) / row_height)
       first_top = min(run.north, bottom + (first + 1) * row_height)
       cells[first * grid_size + column].add(strip.between(run.south, first_top))
