@@ -134,7 +134,7 @@ test "Bonne's and Mollweide's scores match a fine integral of their stretching, 
 type Degrees = Int where 1 <= it <= 40
 type Halvings = Int where 0 <= it <= 8
 
-test "the scores are the region's own, however far north and south its rings reach" (
+test "the scores are the region's own, however far its rings reach" (
   halvings: Halvings,
   outline_reach: Degrees,
   hole_reach: Degrees,
@@ -143,9 +143,10 @@ test "the scores are the region's own, however far north and south its rings rea
   (south, size) = (1.0, 8.0 / F64(1 << halvings))
   (north, beyond) = (south + size, F64(outline_reach + hole_reach))
   trimmed = survey_of(
-    box(south - F64(outline_reach), north + F64(outline_reach), 0.0, size)
-      + box(north, north + beyond, -10.0, 20.0, "hole")
-      + box(south - beyond, south, -10.0, 20.0, "hole")
+    box(south - F64(outline_reach), north + F64(outline_reach), -F64(outline_reach), size)
+      + box(north, north + beyond, -beyond, 20.0, "hole")
+      + box(south - beyond, south, -beyond, 20.0, "hole")
+      + box(south, north, -beyond, 0.0, "hole")
   )
   plain = survey_of(box(south, north, 0.0, size))
   for projection in Projection.all {
