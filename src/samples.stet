@@ -5,7 +5,7 @@
 import ./globe { Latitude, Place, quarter_turn, radians }
 import ./outlines { Ring }
 import ./region { Region, Run }
-import ./span { eastward }
+import ./span { Span, eastward }
 
 // The area is on a globe of radius 1.
 pub data Sample { place: Place, area: F64 }
@@ -13,11 +13,11 @@ pub data Sample { place: Place, area: F64 }
 const grid_size = 512
 const strips_per_ring = 16
 const fewest_breaks = 4096           // that thinning leaves, roughly
-const most_edge_visits = 32_000_000  // about a second's work, in each of two passes
+const most_edge_visits = 32_000_000  // about a second's work, in each pass
 const enough_samples = 2000
 const blocks_from_pole = 8  // how far a block has to be from a pole, in its own heights
 
-// Sums that are weighted by area. `east` is measured from the region's west end.
+// Sums that are weighted by area. `east` is measured from the grid's west end.
 data Cell { area: F64 = 0.0, north: F64 = 0.0, east: F64 = 0.0 }
 
 fn Cell.add(edit self, other: Cell) {
@@ -36,10 +36,10 @@ fn area_between(south: Latitude, north: Latitude, width: Int) -> F64 {
 // A strip is measured along one meridian, so one with a corner in it can be wrong. But each strip
 // costs as much as there are edges near it. This keeps every break where there are few edges, and
 // thins them where there are many, so that each one that's given costs at most `edges_per_break`.
-fn thinned(breaks: [Int], region: Region, edges_per_break: Int) -> List<Int> {
+fn thinned(breaks: [Int], region: Region, span: Span, edges_per_break: Int) -> List<Int> {
   var kept = List<Int>(), skipped = 0
   for distance in breaks {
-    cost = region.edges_near(region.span.meridian_at(distance))
+    cost = region.edges_near(span.meridian_at(distance))
     if skipped < min(cost / edges_per_break, breaks.size / fewest_breaks) {
       skipped += 1
     } else {
@@ -51,29 +51,29 @@ fn thinned(breaks: [Int], region: Region, edges_per_break: Int) -> List<Int> {
   kept
 }
 
-// A strip is measured along the meridian `probe`. All three are distances from the region's west
-// end.
+// A strip is measured along the meridian `probe`. All three are distances from a span's west end.
 data Strip { west: Int, east: Int, probe: Int }
 
 // Its multiples have fractions that are spread evenly, and fall into step with no pattern.
 const golden_ratio = (1.0 + (5.0).sqrt()) / 2.0
 
 // Strips follow the rings, so that an islet or a thin cape can't fall between them.
-fn strips_of(region: Region, rings: [Ring], edge_budget: Int) -> List<Strip> {
+fn strips_of(region: Region, rings: [Ring], span: Span, edge_budget: Int) -> List<Strip> {
   var wanted = List<Int>()
   for ring in rings {
-    distances = ring.corners.map(corner => eastward(region.span.west, corner.longitude)).sorted()
+    distances = ring.corners.map(corner => eastward(span.west, corner.longitude)).sorted()
     (west, east) = (distances[0], distances[distances.size - 1])
     wanted.extend(distances)
     for step in 1..strips_per_ring { wanted.push(west + (east - west) * step / strips_per_ring) }
   }
 
-  wanted.retain(distance => distance <= region.span.width)
+  wanted.retain(distance => distance <= span.width)
   wanted.sort()
   wanted.dedup()
 
-  evenly = List.filled_by(grid_size + 1, step => (region.span.width * step).ceil_div(grid_size))
-  var breaks = (evenly + thinned(wanted, region, edge_budget.ceil_div(wanted.size))).sorted()
+  evenly = List.filled_by(grid_size + 1, step => (span.width * step).ceil_div(grid_size))
+  edges_per_break = edge_budget.ceil_div(max(wanted.size, 1))
+  var breaks = (evenly + thinned(wanted, region, span, edges_per_break)).sorted()
   breaks.dedup()
 
   // Where breaks were thinned out, a strip's middle may be land or sea far more often than the rest
@@ -90,22 +90,42 @@ fn strips_of(region: Region, rings: [Ring], edge_budget: Int) -> List<Strip> {
   })
 }
 
-fn Strip.runs(self, region: Region) -> List<Run> {
-  region.runs_along(region.span.meridian_at(@probe))
-}
+// The strips across a span, and the latitudes and longitudes within which they find the region.
+data Slicing { span: Span, strips: List<Strip>, south: Int, north: Int, occupied: Span }
 
-// Returns how far south and north the strips find the region, or none if they find nothing. Its
-// rings may reach much farther, where a hole sticks out or has erased part of an outline.
-fn latitude_range(region: Region, strips: [Strip]) -> (Int, Int)? {
-  var south: Int = quarter_turn, north: Int = -quarter_turn
+// Returns none if the strips find nothing.
+fn slice(region: Region, rings: [Ring], span: Span, edge_budget: Int) -> Slicing? {
+  strips = strips_of(region, rings, span, edge_budget)
+  var south: Int = quarter_turn, north: Int = -quarter_turn, west: Int = span.width, east = 0
   for strip in strips {
-    for run in strip.runs(region) {
+    for run in region.runs_along(span.meridian_at(strip.probe)) {
       south = min(south, run.south)
       north = max(north, run.north)
+      west = min(west, strip.west)
+      east = max(east, strip.east)
     }
   }
 
-  if south < north { (south, north) } else { none }
+  if south >= north { return none }
+
+  Slicing {
+    span,
+    strips,
+    south,
+    north,
+    occupied: Span { west: span.meridian_at(west), width: east - west },
+  }
+}
+
+// The rings may reach far beyond the region, where a hole sticks out or has erased part of an
+// outline. A grid that covered them all would have few cells left for the region.
+fn slice_closely(region: Region, rings: [Ring], edge_budget: Int) -> Slicing? {
+  rough = try slice(region, rings, region.span, edge_budget)
+  if rough.occupied == rough.span {
+    rough
+  } else {
+    slice(region, rings, rough.occupied, edge_budget)
+  }
 }
 
 // Strips that lie side by side: their total width, and the sum of each one's width times its two
@@ -126,21 +146,18 @@ fn Strips.between(self, south: Latitude, north: Latitude) -> Cell {
 // The finest grid. Its cells go row by row from the south-west.
 data Grid { bottom: Int, row_height: Int, cells: List<Cell> }
 
-// Returns none if the region has no area.
-fn fill_grid(region: Region, rings: [Ring], edge_budget: Int) -> Grid? {
-  slices = strips_of(region, rings, edge_budget)
-  (bottom, top) = try latitude_range(region, slices)
-  row_height = (top - bottom) / grid_size + 1
+fn fill_grid(region: Region, slicing: Slicing) -> Grid {
+  (span, bottom) = (slicing.span, slicing.south)
+  row_height = (slicing.north - bottom) / grid_size + 1
 
   // A run's two ends are added at once. For the rows between them, `changes` only says where the
   // strip begins and ends, so that a long run costs no more than a short one.
   var cells = List.filled(grid_size * grid_size, Cell {})
   var changes = List.filled(grid_size * grid_size, Strips {})
-  for slice in slices {
-    (west, east) = (slice.west, slice.east)
-    column = west * grid_size / region.span.width
+  for Strip { west, east, probe } in slicing.strips {
+    column = west * grid_size / span.width
     strip = Strips { width: east - west, moment: (east - west) * (west + east) }
-    for run in slice.runs(region) {
+    for run in region.runs_along(span.meridian_at(probe)) {
       (first, last) = ((run.south - bottom) / row_height, (run.north - 1 - bottom) / row_height)
       first_top = min(run.north, bottom + (first + 1) * row_height)
       cells[first * grid_size + column].add(strip.between(run.south, first_top))
@@ -197,7 +214,8 @@ fn Grid.merged(self, block: Int) -> List<Cell> {
 
 // Returns no samples if the region has no area.
 pub fn of(region: Region, rings: [Ring], edge_budget: Int = most_edge_visits) -> List<Sample> {
-  fine = fill_grid(region, rings, edge_budget) else return []
+  slicing = slice_closely(region, rings, edge_budget) else return []
+  fine = fill_grid(region, slicing)
   var block = 8, cells = fine.merged(block)
   while cells.size < enough_samples and block > 1 {
     block /= 2
@@ -207,7 +225,7 @@ pub fn of(region: Region, rings: [Ring], edge_budget: Int = most_edge_visits) ->
   cells.map(cell => Sample {
     place: Place {
       latitude: nearest(cell.north / cell.area),
-      longitude: region.span.meridian_at(nearest(cell.east / cell.area)),
+      longitude: slicing.span.meridian_at(nearest(cell.east / cell.area)),
     },
     area: cell.area,
   })

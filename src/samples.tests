@@ -97,7 +97,7 @@ test "a coast that's too fine for the budget is still measured closely" {
 
   rings = outlines.parse(saws.join(""))
   region = Region.new(rings)
-  expect 4000 < strips_of(region, rings, edge_budget: 1).size < 10_000
+  expect 4000 < strips_of(region, rings, region.span, edge_budget: 1).size < 10_000
   expect is_close(
     total(of(region, rings, edge_budget: 1)),
     [0.0, 1.0, 2.0, 3.0].sum(south => box_area(south, south + 0.5, 10.0)),
