@@ -149,6 +149,17 @@ test "an islet that's smaller than a pixel is still shown" {
   expect picture.colors.has(pictures.ink)
 }
 
+test "an islet that a hole has erased isn't shown" {
+  land = box(0.0, 30.0, 0.0, 30.0)
+  erased = box(10.0, 10.5, 60.0, 60.5) + box(0.0, 20.0, 50.0, 70.0, "hole")
+  atlas = Atlas.new(survey_of(land + erased), :area)
+  entry = atlas.entries[0]
+  point = entry.chart.project(helpers.place(10.0, 60.0)) else panic("it isn't drawn")
+  (column, row) =
+    frames.whole_globe(entry.chart, 200).pixel_at(point) else panic("it's out of frame")
+  expect atlas.draw(entry, :whole_globe, 200).colors[row * 200 + column] != pictures.ink
+}
+
 test "Mercator is tinted as too small near the equator, and too large far from it" {
   atlas = Atlas.new(survey_of(box(0.0, 70.0, 0.0, 120.0)), :area)
   mercator =
