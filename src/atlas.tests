@@ -160,6 +160,41 @@ test "an islet that a hole has erased isn't shown" {
   expect atlas.draw(entry, :whole_globe, 200).colors[row * 200 + column] != pictures.ink
 }
 
+// Returns the counts of one map's two pictures, and which of their pixels are inked.
+fn drawn(text: Str, chart: Chart) -> List<(Counts, List<Bool>)> {
+  style = Style { square: globe_square, scale: Scale.new(:area, globe_error) }
+  survey = survey_of(text)
+  entry = Entry { chart, verdict: :whole(scores.score(survey, chart, :area)) }
+  atlas = Atlas {
+    survey,
+    favor: :area,
+    entries: [entry],
+    close_up_style: style,
+    globe_style: style,
+  }
+
+  Zoom.all.map(zoom => {
+    picture = atlas.draw(entry, zoom, 64)
+    (picture.counts, picture.colors.map(color => color == pictures.ink))
+  })
+}
+
+type Degrees = Int where 0 <= it <= 40
+data Patch { south: Degrees, west: Degrees, height: Degrees, width: Degrees, margin: Degrees }
+
+test "land that a hole erases leaves no trace in the pictures" (patch: Patch) {
+  set_time_limit(120s)
+  (south, west, margin) = (F64(patch.south - 40), F64(patch.west + 80), F64(patch.margin))
+  (north, east) = (south + F64(patch.height) + 0.01, west + F64(patch.width) + 0.01)
+  erased = box(south, north, west, east)
+    + box(south - margin, north + margin, west - margin, east + margin, "hole")
+
+  // The islet is too small for any pixel, and is no less there because a hole comes after it.
+  land = box(0.0, 30.0, 0.0, 30.0) + "outline\n-9 9\n-9.00001 9\n-9 9.00001\n"
+  chart = Chart.new(:equirectangular, helpers.place(0.0, 20.0))
+  expect drawn(each(land + erased, erased + land), chart) == drawn(land, chart)
+}
+
 test "Mercator is tinted as too small near the equator, and too large far from it" {
   atlas = Atlas.new(survey_of(box(0.0, 70.0, 0.0, 120.0)), :area)
   mercator =
