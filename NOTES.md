@@ -37,7 +37,7 @@
   no map can show one that reaches where it's infinite. These get no score, and a picture of the
   globe in place of a close-up.
 - Whether a map fits is judged by the outlines, even where a later hole has erased part of one.
-  A hole's rim counts too, where the region touches it.
+  A hole's rim counts too, where the region touches it. Scores and pictures ignore what's erased.
 - Scores that agree to a billionth are a tie, which goes to azimuthal maps, then cones, then the rest.
 - The close-ups share one tint scale, which is fitted to the winner. The globes share a fixed one.
 - A pixel is counted by the place at its middle. An islet that no middle falls in is still inked.

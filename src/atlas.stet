@@ -89,7 +89,7 @@ pub fn Atlas.draw(self, entry: Entry, zoom: Zoom, width: Width) -> Picture {
     style.scale.tint(chart.stretch(place), mean_log_area)
   })
 
-  for place in @survey.border {
+  for place in @survey.shore {
     if chart.project(place) is some(point) and frame.pixel_at(point) is some((column, row)) {
       picture.mark_speck(raster, column, row)
     }

@@ -95,13 +95,22 @@ pub fn Region.new(rings: [Ring]) -> Region {
 }
 
 pub fn Region.contains(self, place: Place) -> Bool {
+  @last_ring_around(place) is some(ring) and not @rings[ring].is_hole
+}
+
+// Returns whether a hole that comes after this ring keeps the place out of the region.
+pub fn Region.erases(self, place: Place, ring: Size) -> Bool {
+  @last_ring_around(place) is some(last) and last > ring and @rings[last].is_hole
+}
+
+fn Region.last_ring_around(self, place: Place) -> Size? {
   // A place on an edge goes with what's north of it. Nothing is north of the pole, so that goes
   // with what's south.
   level = min(place.latitude, quarter_turn - 1)
 
   // These come ring by ring. A ring that holds a pole crosses every meridian, so it's among them.
   near = @index.near(place.longitude)
-  var is_inside = false, at = 0
+  var last: Size? = none, at = 0
   while at < near.size {
     ring = near[at].ring
     var is_within = @rings[ring].holds_north_pole
@@ -113,10 +122,10 @@ pub fn Region.contains(self, place: Place) -> Bool {
       at += 1
     }
 
-    if is_within { is_inside = not @rings[ring].is_hole }
+    if is_within { last = ring }
   }
 
-  is_inside
+  last
 }
 
 // Returns how many edges have to be looked at, to follow this meridian.

@@ -12,6 +12,7 @@ pub type Survey {
   pub readonly samples: List<Sample>,
   pub readonly area: F64,            // on a globe of radius 1
   pub readonly border: List<Place>,  // along its rings, at most a degree apart
+  pub readonly shore: List<Place>,   // the border, but for what a hole has erased
   border_positions: List<Vec3<F64>>,
 }
 
@@ -36,26 +37,39 @@ fn places_along(ring: Ring, number: Size) -> List<Place> {
 // This is about 11 m, which is well beyond the rounding of a place on an edge.
 const nudge = 100
 
-// Returns whether the region holds a place right beside this one.
-fn touches(region: Region, place: Place) -> Bool {
+// Returns whether a place right beside this one matches.
+fn is_beside(place: Place, matches: fn(Place) -> Bool) -> Bool {
   [(-nudge, -nudge), (-nudge, nudge), (nudge, -nudge), (nudge, nudge)].any(((north, east)) => {
-    region.contains(Place {
+    matches(Place {
       latitude: (place.latitude + north).clamp(-quarter_turn, quarter_turn),
       longitude: globe.meridian(place.longitude + east),
     })
   })
 }
 
-// A hole's rim is part of the border where the region touches it, and not where it sticks out.
-fn border_of(rings: [Ring], region: Region) -> List<Place> {
-  var border = List<Place>()
+fn touches(region: Region, place: Place) -> Bool { is_beside(place, it => region.contains(it)) }
+
+// Returns the border and the shore. A hole's rim is part of both where the region touches it, and
+// not where it sticks out.
+fn border_of(rings: [Ring], region: Region) -> (List<Place>, List<Place>) {
+  last_hole = rings.find_last_where(ring => ring.is_hole) else 0
+  var border = List<Place>(), shore = List<Place>()
   for number, ring in rings {
     var places = places_along(ring, number)
     if ring.is_hole { places.retain(place => touches(region, place)) }
-    border.append(places)
+    border.extend(places)
+
+    // Not touching isn't enough to leave a place out, since an islet may be thinner than a nudge.
+    if number < last_hole {
+      places.retain(place => {
+        touches(region, place) or not is_beside(place, it => region.erases(it, number))
+      })
+    }
+
+    shore.append(places)
   }
 
-  border
+  (border, shore)
 }
 
 // Returns none if the rings enclose no area.
@@ -70,13 +84,14 @@ pub fn of(rings: [Ring]) -> Survey? {
   found = samples.of(region, rings)
   if found.is_empty() { return none }
 
-  border = border_of(rings, region)
+  (border, shore) = border_of(rings, region)
   Survey {
     region,
     area: found.sum(sample => sample.area),
     samples: found,
     border_positions: border.map(place => place.position()),
     border,
+    shore,
   }
 }
 
