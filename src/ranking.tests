@@ -32,6 +32,22 @@ test "a county that a large hole trims gets the map that it would if it were dra
   expect winner(trimmed, :area).projection == winner(box(50.0, 50.1, 10.0, 10.2), :area).projection
 }
 
+test "a time zone from pole to pole gets transverse Mercator" {
+  set_time_limit(120s)
+  expect winner(box(-90.0, 90.0, 0.0, 15.0), :shape).projection == :transverse_mercator
+}
+
+test "a large island with three far islets isn't said to be too large for a hemisphere" {
+  set_time_limit(120s)
+  islets = [(-35.8, -98.4), (52.4, 76.0), (-45.5, -73.2)].map(((south, west)) => {
+    box(south, south + 0.05, west, west + 0.05)
+  })
+
+  scattered = survey_of(box(23.3, 25.2, 162.6, 164.4) + islets.join(""))
+  expect best_center(scattered, each(:orthographic, :transverse_mercator), :area).verdict
+    is :whole(_)
+}
+
 test "a region on the date line is ranked as it would be anywhere else, and is never cut" {
   set_time_limit(120s)
   home = rank(survey_of(box(40.0, 60.0, -30.0, -5.0) + box(35.0, 45.0, 5.0, 20.0)), :area)
