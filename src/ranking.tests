@@ -1,3 +1,4 @@
+import ./geometry { Point }
 import ./globe { degree }
 import ./helpers { box, cap, place, survey_of }
 
@@ -46,6 +47,31 @@ test "a large island with three far islets isn't said to be too large for a hemi
   scattered = survey_of(box(23.3, 25.2, 162.6, 164.4) + islets.join(""))
   expect best_center(scattered, each(:orthographic, :transverse_mercator), :area).verdict
     is :whole(_)
+}
+
+type Heading = Int where 0 <= it < 360
+type Margin = Int where 2 <= it <= 20
+
+test "islands round the rim of any hemisphere are shown by the maps that need one" (
+  center: Place,
+  first_heading: Heading,
+  margin: Margin,
+) {
+  set_time_limit(120s)
+  (view, distance) = (Chart.new(:azimuthal_equidistant, center), F64(90 - margin).to_radians())
+  islands = List.filled_by(3, at => {
+    heading = F64(first_heading + at * 120).to_radians()
+    middle = view.unproject(Point { x: distance * heading.sin(), y: distance * heading.cos() })
+      else panic("it's off the globe")
+    (south, west) = (min(globe.degrees(middle.latitude), 89.0), globe.degrees(middle.longitude))
+    size = if at == 0 { 1.0 } else { 0.05 }
+    box(south, south + size, west, west + size)
+  })
+
+  found = survey_of(islands.join(""))
+  for projection in [Projection.orthographic, :transverse_mercator] {
+    expect best_center(found, projection, :area).verdict is :whole(_)
+  }
 }
 
 test "a region on the date line is ranked as it would be anywhere else, and is never cut" {

@@ -173,6 +173,20 @@ test "a map can't show a region that reaches where it's infinite, or out of sigh
   expect judge(arctic, Chart.new(:azimuthal_equal_area, place(-80.0, 0.0)), :area) is :cut(_)
 }
 
+type GoreWidth = Int where 1 <= it <= 179
+
+test "transverse Mercator shows any gore whole, on its middle meridian, whichever poles it reaches" (
+  west: Longitude,
+  width: GoreWidth,
+) {
+  set_time_limit(120s)
+  (south, north) = each((-90.0, 90.0), (-90.0, 89.95), (-30.0, 90.0))
+  gore = survey_of(box(south, north, globe.degrees(west), globe.degrees(west + width * degree)))
+  chart = Chart.new(:transverse_mercator, gore.middle())
+  expect judge(gore, chart, :shape) is :whole(_)
+  expect gore.border.all(at => chart.project(at) is not none)
+}
+
 test "a notch at a pole doesn't hide that the rest of the region reaches it" {
   (side, west) = (each(1.0, -1.0), each(-10.0, 100.0))
   notch = each(
