@@ -35,7 +35,7 @@
   opposite its center.
 - Orthographic and transverse Mercator maps can't show a region that goes beyond a hemisphere, and
   no map can show one that reaches where it's infinite. These get no score, and a picture of the
-  globe in place of a close-up.
+  globe in place of a close-up. Transverse Mercator can show a gore from pole to pole.
 - Whether a map fits is judged by the outlines, even where a later hole has erased part of one.
   A hole's rim counts too, where the region touches it. Scores and pictures ignore what's erased.
 - Scores that agree to a billionth are a tie, which goes to azimuthal maps, then cones, then the rest.

@@ -3,7 +3,7 @@
 // A map can be printed at any size, so an area's error is measured from the region's mean scale.
 // Errors are logarithms, which makes twice too large as bad as twice too small.
 import ./charts { Chart }
-import ./globe { quarter_turn }
+import ./globe { Longitude, quarter_turn }
 import ./survey { Survey }
 
 // What matters more to the editor, and the weight that this gives to errors of area.
@@ -52,9 +52,20 @@ pub fn Verdict.score(self) -> Score? {
 const horizon = 89.9
 const far_side = 179.0
 
+// Returns whether the region is less than a quarter turn of longitude from this meridian, however
+// far it goes toward the poles.
+fn is_in_gore(survey: Survey, meridian: Longitude) -> Bool {
+  span = survey.region.span
+  west = globe.offset(meridian, span.west)
+  -horizon < globe.degrees(west) and globe.degrees(west + span.width) < horizon
+}
+
 fn can_show(survey: Survey, chart: Chart) -> Bool {
   match chart.projection {
-    :orthographic | :transverse_mercator => survey.is_within(horizon, chart.center)
+    :orthographic => survey.is_within(horizon, chart.center)
+    :transverse_mercator => {
+      is_in_gore(survey, chart.center.longitude) or survey.is_within(horizon, chart.center)
+    }
     :stereographic => survey.is_within(far_side, chart.center)
     :mercator => not survey.reaches_pole(quarter_turn) and not survey.reaches_pole(-quarter_turn)
     :conformal_conic => {
