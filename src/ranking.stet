@@ -75,7 +75,10 @@ fn starting_centers(survey: Survey, south: Latitude, north: Latitude) -> List<Pl
     }
   }
 
-  centers + [survey.centroid()]
+  // The search can't walk from a center where a map has no score, so it needs one that fits.
+  centers.push(survey.centroid())
+  if survey.enclosing_center(scores.horizon) is some(center) { centers.push(center) }
+  centers
 }
 
 // The search halves its steps this many times, down to a 4,000th of the region's size.

@@ -49,7 +49,7 @@ pub fn Verdict.score(self) -> Score? {
 }
 
 // These are in degrees. They leave a margin for what lies between two places of the border.
-const horizon = 89.9
+pub const horizon = 89.9
 const far_side = 179.0
 
 // Returns whether the region is less than a quarter turn of longitude from this meridian, however

@@ -116,15 +116,44 @@ pub fn Survey.middle(self) -> Place {
   }
 }
 
+fn place_above(point: Vec3<F64>) -> Place {
+  Place {
+    latitude: globe.from_degrees(point.z.atan2(point.x.hypot(point.y)).to_degrees()),
+    longitude: globe.meridian(globe.from_degrees(point.y.atan2(point.x).to_degrees())),
+  }
+}
+
 // Returns the place above the region's center of mass, which is a pole for a polar cap.
 pub fn Survey.centroid(self) -> Place {
   x = @mean(place => place.position().x)
   y = @mean(place => place.position().y)
   z = @mean(place => place.position().z)
-  Place {
-    latitude: globe.from_degrees(z.atan2(x.hypot(y)).to_degrees()),
-    longitude: globe.meridian(globe.from_degrees(y.atan2(x).to_degrees())),
+  place_above(Vec3 { x, y, z })
+}
+
+// Only a region that barely fits, or barely fails to, can take this many.
+const most_enclosing_steps = 4000
+
+// Looks for a center that the whole border is less than this many degrees from, which is under 90.
+//
+// The best one is above the point of the border's convex hull that's nearest to the globe's center.
+// This moves toward that point by Gilbert's algorithm, and stops as soon as it has one that will
+// do.
+pub fn Survey.enclosing_center(self, degrees: F64) -> Place? {
+  least = degrees.to_radians().cos()
+  var nearest = @border_positions[0]
+  for _ in 0..most_enclosing_steps {
+    // No center keeps the border higher above its horizon than any point of the hull is long.
+    if nearest.length() <= least { break }
+
+    farthest = try @border_positions.min_by(position => position.dot(nearest))
+    if farthest.dot(nearest) > least * nearest.length() { return place_above(nearest) }
+
+    step = farthest - nearest
+    nearest += step.scale(-nearest.dot(step) / step.length_squared())
   }
+
+  none
 }
 
 // A cone's error grows with the square of the distance from its center, so it's least when the
