@@ -122,3 +122,16 @@ test "a tie goes to azimuthal maps, then cones, then the rest" {
   expect tied[..4].all(projection => not projection.has_seam)
   expect tied[4..6] == [Projection.albers, :conformal_conic]
 }
+
+test "a thin, slanting valley doesn't keep the search busy" {
+  set_time_limit(30s)
+  for (up, right) in [(1.0, 1.0), (1.0, -1.0), (-1.0, 1.0), (-1.0, -1.0)] {
+    corners = [(53.88, 76.2), (47.77, 75.02), (47.77, 75.025), (53.88, 76.205)].map(
+      ((latitude, longitude)) => "{up * latitude} {right * longitude}\n"
+    )
+    best = best_center(survey_of("outline\n{corners.join("")}"), :stereographic, :area)
+
+    // The best center is some 75 degrees away, and the valley's own middle scores 0.08%.
+    expect best.verdict is :whole(score) and score.overall_error() < 0.00003
+  }
+}
