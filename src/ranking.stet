@@ -96,6 +96,10 @@ spec fn is_fit_to_keep(entry: Entry, survey: Survey, projection: Projection) -> 
 fn best_center(survey: Survey, projection: Projection, favor: Favor) -> Entry {
   // No map that was judged on the way is fairer than the one that's returned.
   claim every scores.judge(_, _, _) returned tried { not is_beaten(result.verdict, tried) }
+
+  // No region can keep the search busy.
+  claim scores.judge.calls.size <= 4000
+
   claim identical(result.verdict, scores.judge(survey, result.chart, favor))
   claim is_fit_to_keep(result, survey, projection)
 

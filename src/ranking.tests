@@ -131,7 +131,7 @@ test "a thin, slanting valley doesn't keep the search busy" {
     )
     best = best_center(survey_of("outline\n{corners.join("")}"), :stereographic, :area)
 
-    // The best center is some 75 degrees away, and the valley's own middle scores 0.08%.
+    // The best center is some 75 degrees away, and the valley's own middle scores 0.04%.
     expect best.verdict is :whole(score) and score.overall_error() < 0.00003
   }
 }
