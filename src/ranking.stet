@@ -1,7 +1,7 @@
 // Finds the best center for each projection, and ranks the results.
 import parallel
 import ./charts { Chart, Projection }
-import ./globe { Latitude, Place }
+import ./globe { Latitude, Place, quarter_turn }
 import ./scores { Favor, Verdict }
 import ./survey { Survey }
 
@@ -64,6 +64,8 @@ pub spec fn hides_no_cut(entry: Entry, survey: Survey) -> Bool {
 
 // Returns centers all over the region's ranges of latitude and longitude.
 fn starting_centers(survey: Survey, south: Latitude, north: Latitude) -> List<Place> {
+  claim result.size <= 42
+
   span = survey.region.span
   var centers = List<Place>()
 
@@ -92,13 +94,80 @@ spec fn is_fit_to_keep(entry: Entry, survey: Survey, projection: Projection) -> 
     and (projection != :bonne or survey.region.span.circles_globe() or entry.verdict is :whole(_))
 }
 
+data Step { north: Int = 0, east: Int = 0 }
+
+// Returns the same projection with its center moved. It stops at a pole.
+fn moved(chart: Chart, step: Step) -> Chart {
+  center = Place {
+    latitude: (chart.center.latitude + step.north).clamp(-quarter_turn, quarter_turn),
+    longitude: globe.meridian(chart.center.longitude + step.east),
+  }
+
+  Chart.new(chart.projection, center, chart.spread)
+}
+
+// The entry has its own chart's verdict.
+spec fn is_judged(entry: Entry, survey: Survey, favor: Favor) -> Bool {
+  identical(entry.verdict, scores.judge(survey, entry.chart, favor)) and hides_no_cut(entry, survey)
+}
+
+// Tries a center, and then a step each way, which it takes if that helps.
+fn look_around(survey: Survey, chart: Chart, step: Step, favor: Favor) -> Entry {
+  claim every scores.judge(_, _, _) returned tried { not is_beaten(result.verdict, tried) }
+  claim scores.judge.calls.size <= 5
+  claim result.chart.projection == chart.projection and is_judged(result, survey, favor)
+
+  var best = try_center(survey, chart, favor)
+  for (north, east) in [(step.north, 0), (-step.north, 0), (0, step.east), (0, -step.east)] {
+    _ = challenge(edit best, try_center(survey, moved(best.chart, Step { north, east }), favor))
+  }
+
+  best
+}
+
+const most_strides = 512
+
+// Walks from a center for as long as that helps, by Hooke and Jeeves's pattern search. Each stride
+// repeats the last one and is then corrected by a step each way, so the walk gathers speed along a
+// trough, whichever way it slants.
+fn walk(survey: Survey, start: Entry, step: Step, favor: Favor) -> Entry {
+  claim not is_beaten(result.verdict, start.verdict)
+  claim every scores.judge(_, _, _) returned tried { not is_beaten(result.verdict, tried) }
+  claim scores.judge.calls.size <= 5 * most_strides
+  claim result.chart.projection == start.chart.projection
+  claim identical(result, start) or is_judged(result, survey, favor)
+
+  var best = start, stride = Step {}
+  for count in 0..most_strides {
+    // `best` only ever gives way to a fairer map, so it stays the fairest of all that were judged.
+    invariant every scores.judge(_, _, _) returned tried { not is_beaten(best.verdict, tried) }
+    invariant scores.judge.calls.size <= 5 * count
+
+    from = best.chart.center
+    landing = look_around(survey, moved(best.chart, stride), step, favor)
+    if challenge(edit best, landing) {
+      to = best.chart.center
+      stride = Step {
+        north: to.latitude - from.latitude,
+        east: globe.offset(from.longitude, to.longitude),
+      }
+    } else if stride == Step {} {
+      break
+    } else {
+      stride = Step {}
+    }
+  }
+
+  best
+}
+
 // Takes the best of the starting centers, and then walks from it for as long as that helps.
 fn best_center(survey: Survey, projection: Projection, favor: Favor) -> Entry {
   // No map that was judged on the way is fairer than the one that's returned.
   claim every scores.judge(_, _, _) returned tried { not is_beaten(result.verdict, tried) }
 
   // No region can keep the search busy.
-  claim scores.judge.calls.size <= 4000
+  claim scores.judge.calls.size <= 30_000
 
   claim identical(result.verdict, scores.judge(survey, result.chart, favor))
   claim is_fit_to_keep(result, survey, projection)
@@ -115,22 +184,14 @@ fn best_center(survey: Survey, projection: Projection, favor: Favor) -> Entry {
     // `best` only ever gives way to a fairer map, so it stays the fairest of all that were judged.
     invariant is_fit_to_keep(best, survey, projection)
     invariant every scores.judge(_, _, _) returned tried { not is_beaten(best.verdict, tried) }
+    invariant scores.judge.calls.size <= 43 + halving * 5 * most_strides
 
-    rise = max(height, width / 4) / (4 << halving)
-    run = max(width, height / 4) / (4 << halving)
-    var has_moved = true
-    while has_moved {
-      invariant every scores.judge(_, _, _) returned tried { not is_beaten(best.verdict, tried) }
-
-      has_moved = false
-      for (up, right) in [(rise, 0), (-rise, 0), (0, run), (0, -run)] {
-        from = best.chart.center
-        latitude = Latitude.of(from.latitude + up) else continue
-        center = Place { latitude, longitude: globe.meridian(from.longitude + right) }
-        rival = try_center(survey, Chart.new(projection, center, spread), favor)
-        if challenge(edit best, rival) { has_moved = true }
-      }
+    step = Step {
+      north: max(height, width / 4) / (4 << halving),
+      east: max(width, height / 4) / (4 << halving),
     }
+
+    best = walk(survey, best, step, favor)
   }
 
   // Some projections are the same for any latitude, which may then have been left far off.
