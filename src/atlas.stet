@@ -76,6 +76,13 @@ pub fn Atlas.draw(self, entry: Entry, zoom: Zoom, width: Width) -> Picture {
   claim result.counts.inside + result.counts.outside + result.counts.off_globe == result.colors.size
   claim result.width == width and result.colors.size == result.width * result.height
 
+  // They're the counts of this map's own pixels, each under its own heading.
+  claim any Raster.new(drawn, outlined, _) returned looked_up {
+    identical(drawn, entry.chart)
+      and identical(outlined, @survey.region)
+      and result.counts == looked_up.counts()
+  }
+
   (chart, score) = (entry.chart, entry.verdict.score())
   (frame, style) = if zoom == :close_up and score is not none {
     (frames.close_up(chart, @survey, width), @close_up_style)
