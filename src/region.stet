@@ -94,9 +94,7 @@ pub fn Region.new(rings: [Ring]) -> Region {
   }
 }
 
-pub fn Region.contains(self, place: Place) -> Bool {
-  @last_ring_around(place) is some(ring) and not @rings[ring].is_hole
-}
+pub fn Region.contains(self, place: Place) -> Bool { @is_outline(@last_ring_around(place)) }
 
 // Returns whether a hole that comes after this ring keeps the place out of the region.
 pub fn Region.erases(self, place: Place, ring: Size) -> Bool {
@@ -144,22 +142,26 @@ pub fn Region.runs_along(self, longitude: Longitude) -> List<Run> {
 
   crossings.sort_by_int(crossing => -crossing.latitude)
 
-  var runs = List<Run>(), north: Latitude = quarter_turn
+  var runs = List<Run>(), north: Latitude = quarter_turn, last = within.keys().max()
   for crossing in crossings {
-    if crossing.latitude < north and @is_inside(within) {
+    if crossing.latitude < north and @is_outline(last) {
       runs.push(Run { south: crossing.latitude, north })
     }
 
     north = crossing.latitude
-    if not within.add(crossing.ring) { _ = within.swap_remove(crossing.ring) }
+    if within.add(crossing.ring) {
+      last = max(last else 0, crossing.ring)
+    } else {
+      _ = within.swap_remove(crossing.ring)
+      if last == crossing.ring { last = within.keys().max() }
+    }
   }
 
-  if north > -quarter_turn and @is_inside(within) { runs.push(Run { south: -quarter_turn, north }) }
+  if north > -quarter_turn and @is_outline(last) { runs.push(Run { south: -quarter_turn, north }) }
 
   runs
 }
 
-// Returns whether a place that is within just these rings is in the region.
-fn Region.is_inside(self, within: Set<Size>) -> Bool {
-  within.keys().max() is some(last) and not @rings[last].is_hole
+fn Region.is_outline(self, ring: Size?) -> Bool {
+  ring is some(number) and not @rings[number].is_hole
 }

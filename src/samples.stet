@@ -4,7 +4,7 @@
 // grid. Each cell that gets any becomes one sample, at its center of area.
 import ./globe { Latitude, Place, quarter_turn, radians }
 import ./outlines { Ring }
-import ./region { Region, Run }
+import ./region { Region }
 import ./span { Span, eastward }
 
 // The area is on a globe of radius 1.
