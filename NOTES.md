@@ -7,6 +7,19 @@
   round, so that a border along a parallel takes two corners. It isn't a great circle.
 - **What if a region goes right round the globe or a pole?** Some projections then have to cut it.
   They are still scored and drawn, but are marked, and rank below every map that keeps it whole.
+- **Should a map be free to cut through land that a hole has erased?** It isn't, which is safe from
+  stripes but can cost the best map. A belt from 30°N to 50°N that's trimmed to 100° by a hole gets
+  a map that scores 1.61%, where the same region drawn directly gets 0.288%.
+- **Should the search look all over the globe?** It starts within the region and walks from there.
+  A grid of the whole globe beat the pick for one of 16 random sets of islets (1.96% against 3.49%),
+  and for none of 13 sketches of real regions. It would take several times as long.
+- **Should transverse Mercator go beyond a hemisphere?** It could, but it might then draw a region's
+  islands at opposite ends. It scores the United States with Guam 6.36%, and could do a tenth better.
+- **Do scores of a hundredth of a percent matter?** Each of a few tiny, far-flung islets may be one
+  sample, so two 5 km islets can score 0% on a map that really scores 0.006%.
+- **Should an edge that's written from 180 to -180 be refused, away from a pole?** It has no length,
+  since that's how data sets close a polar coast. So a band round the globe that has corners along
+  only one of its sides is read as a polar cap.
 
 ## Rules that must always hold
 1. A place counts in my score by its true area on the globe, and only once.
@@ -26,6 +39,7 @@
   globe exactly holds the north pole, unless it's closed through the south one.
 - An edge of exactly 180° of longitude is refused. So are outlines that together enclose no area,
   which is the one mistake that has no line.
+- A thin or scattered region's best center may be far outside it.
 - North is up at every map's center. There are no tilted cylinders or cones.
 - A center's latitude is the standard parallel of Bonne and of the cylinders. A cone's two parallels
   are either side of it, by the standard deviation of the region's latitudes. For Mollweide and

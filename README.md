@@ -45,7 +45,7 @@ meridian, when it holds that pole. Where rings overlap, the later one decides.
 ## What's proved, and what's tested
 Proved, for calls that return:
 - Each pixel is counted exactly once, as inside, outside or off the globe, and a picture's counts add
-  up to its pixels. A pixel is off the globe just when the projection finds no place for it, and
+  up to its pixels and are its own map's. A pixel is off the globe just when the projection finds no place for it, and
   inside just when the region holds that place. Finding the place, and whether the region holds it,
   are only tested.
 - An edge joins its corners the short way round, and where it crosses a meridian doesn't depend on
@@ -58,15 +58,17 @@ Proved, for calls that return:
   maps above cut ones, those above maps that can't show the region, and lower scores first.
 - No map that the search tried, of any projection at any center, beats the pick by that order. The
   scores that this goes by are only tested.
+- The search tries at most 30,000 centers for each projection.
 - The pick is ranked as whole unless the region's span of longitude goes right round the globe. That
   the span is no wider than it has to be is only tested.
 - Every ring that's accepted has three corners or more, and no edge of exactly 180° of longitude.
 
 Only tested:
 - The projections and their stretching, against textbook examples, round trips and measurements.
-- Which places a region holds, and whether a map can show it.
+- Which places a region holds, how a ring is closed at a pole, and whether a map can show the region.
 - The weighting by true area, against exact areas, including 10,000 islets and a comb of 5,000 capes.
-  Where very many corners share their meridians with many edges, the area is an estimate.
+  Where very many corners share their meridians with many edges, the area is an estimate, which
+  is within 10% on the rows of thin islands tested.
 - The scores, which come from a few thousand samples. They're within 0.1% of exact or far finer
   integrals on the regions tested, which include cones, cylinders, Bonne and Mollweide up to a pole.
   Stretching within an island that's under a 500th of the region's extent may be missed.
