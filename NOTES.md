@@ -11,10 +11,11 @@
   stripes but can cost the best map. A belt from 30°N to 50°N that's trimmed to 100° by a hole gets
   a map that scores 1.61%, where the same region drawn directly gets 0.288%.
 - **Should the search look all over the globe?** It starts within the region and walks from there.
-  A grid of the whole globe beat the pick for one of 16 random sets of islets (1.96% against 3.49%),
+  A grid of the whole globe beat the pick for one of 16 random sets of islets (1.98% against 3.55%),
   and for none of 13 sketches of real regions. It would take several times as long.
 - **Should transverse Mercator go beyond a hemisphere?** It could, but it might then draw a region's
-  islands at opposite ends. It scores the United States with Guam 6.36%, and could do a tenth better.
+  islands at opposite ends. The search stalls at that limit for the United States with Guam, at
+  6.36% where another center gives 5.81%, though neither would win.
 - **Do scores of a hundredth of a percent matter?** Each of a few tiny, far-flung islets may be one
   sample, so two 5 km islets can score 0% on a map that really scores 0.006%.
 - **Should an edge that's written from 180 to -180 be refused, away from a pole?** It has no length,

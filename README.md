@@ -45,9 +45,9 @@ meridian, when it holds that pole. Where rings overlap, the later one decides.
 ## What's proved, and what's tested
 Proved, for calls that return:
 - Each pixel is counted exactly once, as inside, outside or off the globe, and a picture's counts add
-  up to its pixels and are its own map's. A pixel is off the globe just when the projection finds no place for it, and
-  inside just when the region holds that place. Finding the place, and whether the region holds it,
-  are only tested.
+  up to its pixels and are its own map's. A pixel is off the globe just when the projection finds no
+  place for it, and inside just when the region holds that place. Finding the place, and whether the
+  region holds it, are only tested.
 - An edge joins its corners the short way round, and where it crosses a meridian doesn't depend on
   where the date line is.
 - If a map that's cut open along a meridian is ranked as whole, no edge of your outlines runs off one
