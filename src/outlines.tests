@@ -92,3 +92,17 @@ test "half a turn is still a mistake in a wide polar wedge, and is reported with
     problem: :no_short_way,
   }
 }
+
+test "a band whose side is one edge of a whole turn isn't read as a polar cap" {
+  expect parse("outline\n30 -180\n30 -60\n30 60\n30 180\n50 180\n50 -180\n") fails Mistake {
+    line: 6,
+    ..,
+  }
+}
+
+test "a whole turn is refused from the last corner to the first, and in a hole" {
+  expect parse("outline\n70 0\n70 120\n70 240\n70 360\n") fails Mistake { line: 5, .. }
+  expect parse(
+    helpers.cap(60.0) + "hole\n70 -180\n70 180\n80 180\n80 60\n80 -60\n80 -180\n"
+  ) fails Mistake { line: 6, .. }
+}
