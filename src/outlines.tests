@@ -106,3 +106,40 @@ test "a whole turn is refused from the last corner to the first, and in a hole" 
     helpers.cap(60.0) + "hole\n70 -180\n70 180\n80 180\n80 60\n80 -60\n80 -180\n"
   ) fails Mistake { line: 6, .. }
 }
+
+// In ten-millionths of a degree, which is finer than a corner is kept.
+type FineLongitude = Int where 0 <= it <= 3_600_000_000
+type Position = Int where 0 <= it <= 3
+
+test "two spellings of one meridian are refused as an edge, unless it has an end at a pole" (
+  fine: FineLongitude,
+  position: Position,
+  is_hole: Bool,
+) {
+  (east, west) = each((fine, fine - 3_600_000_000), (3_600_000_000, -3_600_000_000))
+  (from, to) = each((east, west), (west, east), (east, east), (west, west))
+  (leaves, arrives) = each((50, 50), (-89, 89), (90, 50), (50, -90), (-90, -90))
+  aside = F64(east) / 1e7 - 100.0
+  corners = [
+    "{leaves} {(F64(from) / 1e7).to_fixed(7)}",
+    "{arrives} {(F64(to) / 1e7).to_fixed(7)}",
+    "10 {aside}",
+    "20 {aside}",
+  ]
+
+  // The edge leaves the corner at `position`, which may be the last.
+  head = helpers.cap(60.0) + if is_hole { "hole\n" } else { "outline\n" }
+  text = head + (corners[4 - position..] + corners[..4 - position]).join("\n")
+  refused_line: Int? = {
+    _ = parse(text)
+    none
+  } catch mistake {
+    some(mistake.line)
+  }
+
+  if from != to and leaves.abs() != 90 and arrives.abs() != 90 {
+    expect refused_line == head.count("\n") + 1 + position
+  } else {
+    expect refused_line is none
+  }
+}
