@@ -18,9 +18,6 @@
   6.36% where another center gives 5.81%, though neither would win.
 - **Do scores of a hundredth of a percent matter?** Each of a few tiny, far-flung islets may be one
   sample, so two 5 km islets can score 0% on a map that really scores 0.006%.
-- **Should an edge that's written from 180 to -180 be refused, away from a pole?** It has no length,
-  since that's how data sets close a polar coast. So a band round the globe that has corners along
-  only one of its sides is read as a polar cap.
 
 ## Rules that must always hold
 1. A place counts in my score by its true area on the globe, and only once.
@@ -28,7 +25,8 @@
 3. Each pixel is counted as exactly one of inside, outside or off the globe.
 4. A pixel shows the place that the projection really puts there, tinted by the real stretching.
 5. The map that's picked is the fairest of those tried, and never cuts my region if another doesn't.
-6. A mistake in my outlines is reported with its line, and never guessed at.
+6. A mistake in my outlines is reported with its line, and never guessed at. So is an edge that
+   could be read two ways.
 
 ## Other rules
 - The globe is a sphere of radius 6,371 km, and corners are rounded to a millionth of a degree.

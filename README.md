@@ -42,6 +42,10 @@ round, so one that spans 180° or more needs a corner along the way. A ring that
 holds the pole on its smaller side, unless it's closed by going to a pole and back along one
 meridian, when it holds that pole. Where rings overlap, the later one decides.
 
+An edge between two numbers for one meridian, such as 180 and -180 or 0 and 360, could have no length
+or go the whole way round, so it's refused. Add corners along the way, or write both longitudes alike.
+If either end is at a pole, it's accepted and spans no longitude.
+
 ## What's proved, and what's tested
 Proved, for calls that return:
 - Each pixel is counted exactly once, as inside, outside or off the globe, and a picture's counts add
@@ -76,7 +80,8 @@ Only tested:
 - The pictures. On one region, each pixel of all twelve maps is compared with a plain model, at both
   zooms and for both choices of `--favor`. The model shares the projections, frames and palette.
 - That each file, printed row and card on the sheet belongs to the map that it names.
-- The numbers that are read from the outlines, and the line that's given for a mistake.
+- The numbers that are read from the outlines, which edges are refused as a whole turn, and the line
+  that's given for a mistake.
 
 The program isn't proved never to panic. Indexes and whole-number arithmetic that the compiler
 couldn't prove safe are checked at run time.

@@ -12,7 +12,7 @@ fn with_tool(scene: fn()) {
     autostart: false,
     files: [
       ("pacific", pacific),
-      ("flat", "outline\n-60 -180\n-60 180\n60 180\n60 -180\n"),
+      ("flat", "outline\n-60 180\n0 180\n60 180\n"),
       ("swapped", "outline\n160 30\n"),
     ],
     scene,
@@ -118,5 +118,21 @@ test "bad input is refused" with scenarios {
     expect run_command("pacific").exit_code == 2
     expect run_command("pacific --favor size").exit_code == 2
     expect run_command("pacific --favor area --width 15").exit_code == 2
+  })
+}
+
+test "an edge of a whole turn is refused with what to do, and nothing is written" with scenarios {
+  (text, line) = each(
+    ("outline\n30 -180\n30 -60\n30 60\n30 180\n50 180\n50 -180\n", 6),
+    ("outline\n-60 -180\n-60 180\n60 180\n60 -180\n", 2),
+  )
+  with_tool(() => {
+    write_file("band", text)
+    expect run_command("band --favor area") == refusal(
+      "band: line {line}: the edge from this corner to the next could span 0 or 360 degrees of "
+        + "longitude, so add corners along the way, or write both longitudes alike"
+    )
+    expect read_file("maps/ranking.svg") is none
+    expect Projection.all.all(it => read_file_bytes("maps/{file_name(it)}") is none)
   })
 }

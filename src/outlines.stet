@@ -1,9 +1,13 @@
 // Reads the editor's file of outlines. README.md describes the format.
-import ./globe { Place, half_turn }
+import ./globe { Place, full_turn, half_turn, quarter_turn }
 import ./poles
 
 // A closed line: its last corner joins its first.
 pub data Ring { is_hole: Bool = false, corners: List<Place> }
+
+const whole_turn_message: Text =
+  "the edge from this corner to the next could span 0 or 360 degrees of "
+    + "longitude, so add corners along the way, or write both longitudes alike"
 
 pub table Problem | message: Str {
   not_utf8        | "this line isn't UTF-8 text"
@@ -13,14 +17,22 @@ pub table Problem | message: Str {
   bad_longitude   | "a longitude is from -360 to 360"
   too_few_corners | "an outline or a hole needs at least three corners"
   no_short_way    | "this corner is 180 degrees of longitude from the next, so add one between them"
+  whole_turn      | whole_turn_message
 }
 
 pub data Mistake { line: Int, problem: Problem }
 
-// A ring as it's being read, with the lines that its mistakes are reported on.
-data Draft { ring: Ring, heading_line: Int, corner_lines: List<Int> = [] }
+// A corner as it was written. A place alone doesn't say whether its longitude was 180 or -180.
+data Corner { place: Place, written_longitude: F64, line: Int }
 
-fn parse_corner(text: Str, line: Int) -> Place {
+// A ring as it's being read, with the lines that its mistakes are reported on.
+data Draft { is_hole: Bool, heading_line: Int, corners: List<Corner> = [] }
+
+fn Draft.ring(self) -> Ring {
+  Ring { is_hole: @is_hole, corners: @corners.map(it => it.place) }
+}
+
+fn parse_corner(text: Str, line: Int) -> Corner {
   // A comma anywhere but between the two numbers may stand for a missing one, or a decimal point.
   words: List<Str> = match text.cut(',') {
     (before, some(after)) => [before.trim(), after.trim()]
@@ -33,19 +45,33 @@ fn parse_corner(text: Str, line: Int) -> Place {
   if not (latitude.abs() <= 90.0) { fail Mistake { line, problem: :bad_latitude } }
   if not (longitude.abs() <= 360.0) { fail Mistake { line, problem: :bad_longitude } }
 
-  Place {
+  place = Place {
     latitude: globe.from_degrees(latitude),
     longitude: globe.meridian(globe.from_degrees(longitude)),
   }
+
+  Corner { place, written_longitude: longitude, line }
 }
 
 fn Draft.close_at_pole(edit self) {
-  detour = poles.detour(@ring.corners) else return
-  line = @corner_lines[detour.after]
-  for corner in reverse detour.corners {
-    @ring.corners.insert(detour.after + 1, corner)
-    @corner_lines.insert(detour.after + 1, line)
+  detour = poles.detour(@ring().corners) else return
+  line = @corners[detour.after].line
+  for place in reverse detour.corners {
+    corner = Corner { place, written_longitude: globe.degrees(place.longitude), line }
+    @corners.insert(detour.after + 1, corner)
   }
+}
+
+// An edge between two numbers for one meridian may have no length, or go the whole way round. With
+// an end at a pole it has none, since that's how data sets close a polar coast.
+fn is_whole_turn(from: Corner, to: Corner) -> Bool {
+  if from.place.latitude.abs() == quarter_turn or to.place.latitude.abs() == quarter_turn {
+    return false
+  }
+
+  // Rounding each corner can bring two longitudes onto one meridian, or take them just off it.
+  apart = globe.from_degrees(to.written_longitude - from.written_longitude).abs()
+  apart > half_turn and (from.place.longitude == to.place.longitude or apart % full_turn == 0)
 }
 
 // A ring has three corners or more, and no edge whose direction would be a guess.
@@ -55,23 +81,29 @@ pub spec fn is_well_formed(ring: Ring) -> Bool {
   }
 }
 
-fn Draft.checked_ring(self) -> Ring {
-  claim succeeds == is_well_formed(@ring)
-  claim if succeeds { result == @ring }
+spec fn has_no_whole_turn(corners: [Corner]) -> Bool {
+  every at, corner in corners { not is_whole_turn(corner, corners[(at + 1) % corners.size]) }
+}
 
-  corners = @ring.corners
+fn Draft.checked_ring(self) -> Ring {
+  claim succeeds == (is_well_formed(@ring()) and has_no_whole_turn(@corners))
+  claim if succeeds { result == @ring() }
+
+  corners = @corners
   if corners.size < 3 {
     fail Mistake { line: @heading_line, problem: :too_few_corners }
   }
 
   for at, corner in corners {
     next = corners[(at + 1) % corners.size]
-    if globe.offset(corner.longitude, next.longitude) == -half_turn {
-      fail Mistake { line: @corner_lines[at], problem: :no_short_way }
+    if globe.offset(corner.place.longitude, next.place.longitude) == -half_turn {
+      fail Mistake { line: corner.line, problem: :no_short_way }
     }
+
+    if is_whole_turn(corner, next) { fail Mistake { line: corner.line, problem: :whole_turn } }
   }
 
-  @ring
+  @ring()
 }
 
 pub fn decode(bytes: [u8]) -> Str {
@@ -94,11 +126,10 @@ pub fn parse(text: Str) -> List<Ring> {
     word = content.words().first() else continue
 
     if word == "outline" or (word == "hole" and not drafts.is_empty()) {
-      drafts.push(Draft { ring: Ring { is_hole: word == "hole", corners: [] }, heading_line: line })
+      drafts.push(Draft { is_hole: word == "hole", heading_line: line })
     } else {
       edit draft = drafts.last() else fail Mistake { line, problem: :no_outline }
-      draft.ring.corners.push(parse_corner(content, line))
-      draft.corner_lines.push(line)
+      draft.corners.push(parse_corner(content, line))
     }
   }
 

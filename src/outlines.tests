@@ -29,7 +29,7 @@ test "a corner is exactly two numbers" {
 }
 
 test "a comma only goes between a corner's numbers" {
-  expect parse_corner(each("1,2", " 1 , 2 ", "1,\t2"), 1) == place(1.0, 2.0)
+  expect parse_corner(each("1,2", " 1 , 2 ", "1,\t2"), 1).place == place(1.0, 2.0)
   corner = each("10,,20", ",5 10", "10 ,5,", "10 20,", "1,2,3", "1 2,3", ",")
   expect parse("outline\n{corner}") fails Mistake { line: 2, problem: :not_a_corner }
 }
@@ -58,6 +58,7 @@ test "a mistake is reported with its own line, whatever sound lines are around i
     ("0 361\n", Problem.bad_longitude),
     ("hole\n0 0\n0 1\noutline\n", Problem.too_few_corners),
     ("0 10\n# 0 100\n0 -170\n", Problem.no_short_way),
+    ("0 10\n# 0 100\n0 -350\n", Problem.whole_turn),
   ] {
     found: Mistake? = {
       _ = parse(head + bad + tail)
@@ -96,15 +97,26 @@ test "half a turn is still a mistake in a wide polar wedge, and is reported with
 test "a band whose side is one edge of a whole turn isn't read as a polar cap" {
   expect parse("outline\n30 -180\n30 -60\n30 60\n30 180\n50 180\n50 -180\n") fails Mistake {
     line: 6,
-    ..,
+    problem: :whole_turn,
   }
 }
 
 test "a whole turn is refused from the last corner to the first, and in a hole" {
-  expect parse("outline\n70 0\n70 120\n70 240\n70 360\n") fails Mistake { line: 5, .. }
+  expect parse("outline\n70 0\n70 120\n70 240\n70 360\n") fails Mistake {
+    line: 5,
+    problem: :whole_turn,
+  }
+
   expect parse(
     helpers.cap(60.0) + "hole\n70 -180\n70 180\n80 180\n80 60\n80 -60\n80 -180\n"
-  ) fails Mistake { line: 6, .. }
+  ) fails Mistake { line: 6, problem: :whole_turn }
+}
+
+test "rounding neither hides a whole turn nor makes one" {
+  (from, to) = each(("0.0000005", "-359.9999995"), ("179.9999996", "-179.9999996"))
+  expect parse("outline\n0 {from}\n1 {to}\n2 10") fails Mistake { line: 2, problem: :whole_turn }
+  expect parse("outline\n0 10.0000001\n1 10.0000002\n2 20") succeeds
+  expect parse("outline\n0 180\n1 -179.999999\n2 20") succeeds
 }
 
 // In ten-millionths of a degree, which is finer than a corner is kept.
