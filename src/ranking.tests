@@ -135,3 +135,30 @@ test "a thin, slanting valley doesn't keep the search busy" {
     expect best.verdict is :whole(score) and score.overall_error() < 0.00003
   }
 }
+
+// The belt from 30°N to 50°N, with what's north of `south` erased from 100°E round to 0°.
+fn trimmed_belt(south: F64) -> Text {
+  cap(30.0)
+    + cap(50.0, "hole")
+    + "hole\n{south} 100\n{south} -130\n{south} 0\n60 0\n60 -130\n60 100\n"
+}
+
+test "a belt that a hole trims is ranked as the land that's left" {
+  set_time_limit(120s)
+  entries = rank(survey_of(trimmed_belt(20.0)), :area)
+  expect entries[0].chart.projection == :albers
+  expect entries[0].chart.center.longitude == 50 * degree
+  for at, direct in rank(survey_of("outline\n30 0\n30 100\n50 100\n50 0"), :area) {
+    (:whole(found), :whole(expected)) = (entries[at].verdict, direct.verdict) else panic("it's cut")
+    expect entries[at].chart.projection == direct.chart.projection
+    expect found.overall_error().is_near(expected.overall_error(), expected.overall_error() / 100.0)
+  }
+}
+
+test "a sliver that a hole leaves, or that an outline puts back, is still cut by every seam" {
+  set_time_limit(120s)
+  text = each(trimmed_belt(30.0001), trimmed_belt(20.0) + box(40.0, 40.000001, 100.0, 360.0))
+  for entry in rank(survey_of(text), :area) {
+    expect (entry.verdict is :cut(_)) == entry.chart.projection.has_seam
+  }
+}
