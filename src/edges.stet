@@ -1,5 +1,6 @@
 // The edges of a region's rings, and an index that finds those which cross a meridian.
 import ./globe { Latitude, Longitude, Place, full_turn }
+import ./outlines { Ring }
 import ./span { Span, eastward }
 
 // A line that is straight in latitude and longitude.
@@ -20,6 +21,18 @@ pub fn Edge.between(from: Place, to: Place, ring: Size) -> Edge {
     west_latitude: west.latitude,
     east_latitude: east.latitude,
   }
+}
+
+// Returns all the edges, ring by ring.
+pub fn of(rings: [Ring]) -> List<Edge> {
+  var all = List<Edge>()
+  for number, ring in rings {
+    for at, corner in ring.corners {
+      all.push(Edge.between(corner, ring.corners[(at + 1) % ring.corners.size], number))
+    }
+  }
+
+  all
 }
 
 pub fn Edge.west_end(self) -> Place { Place { latitude: @west_latitude, longitude: @span.west } }

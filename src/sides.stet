@@ -1,0 +1,166 @@
+// Which rings lie on either side of an edge, all the way along it.
+//
+// Each side is followed by a path that's infinitely close to the edge, and nothing is rounded. So
+// no sliver is too thin to be found, and edges that run together have nothing between them.
+import ./edges { Edge }
+import ./globe { Longitude, Place, quarter_turn }
+import ./outlines { Ring }
+import ./poles
+import ./span { eastward }
+
+// The numbers of the rings that a place is within, each in ascending order.
+pub data Stack { outlines: List<Size> = [], holes: List<Size> = [] }
+
+fn Stack.cross(edit self, ring: Size, is_hole: Bool) {
+  edit numbers = if is_hole { @holes } else { @outlines }
+  at = numbers.partition_point(number => number < ring)
+  if numbers.get(at) == ring { _ = numbers.remove(at) } else { numbers.insert(at, ring) }
+}
+
+// How far along an edge a point is, from its west end.
+pub data Share { part: Int, whole: Int } where 0 <= part <= whole and whole > 0
+
+fn Share.is_before(self, other: Share) -> Bool {
+  i128(@part) * i128(other.whole) < i128(other.part) * i128(@whole)
+}
+
+// Rounds toward 0.
+fn Share.times(self, length: Int) -> Int { Int(i128(length) * i128(@part) / i128(@whole)) }
+
+// Returns the ends of a part of an edge. Each is rounded away from the other, so none of it is
+// lost.
+pub fn ends_of(edge: Edge, from: Share, to: Share) -> (Place, Place) {
+  (along, rest) = (direction(edge), Share { ..to, part: to.whole - to.part })
+  (
+    Place {
+      latitude: edge.west_latitude + from.times(along.north),
+      longitude: edge.span.meridian_at(from.times(along.east)),
+    },
+    Place {
+      latitude: edge.east_latitude - rest.times(along.north),
+      longitude: edge.span.meridian_at(along.east - rest.times(along.east)),
+    },
+  )
+}
+
+data Vector { east: Int, north: Int }
+
+// Returns a positive number if `other` points to the left of this, and 0 if they're parallel.
+fn Vector.turn_to(self, other: Vector) -> Int { @east * other.north - @north * other.east }
+
+fn direction(edge: Edge) -> Vector {
+  Vector { east: edge.span.width, north: edge.east_latitude - edge.west_latitude }
+}
+
+// Returns the way from one edge's west end to another's.
+fn displacement(from: Edge, to: Edge) -> Vector {
+  Vector {
+    east: globe.offset(from.span.west, to.span.west),
+    north: to.west_latitude - from.west_latitude,
+  }
+}
+
+// A path beside an edge. It starts a tiny step `ahead` of the west end, and a far tinier one
+// `aside`.
+data Path { edge: Edge, hand: Int, ahead: Vector, aside: Vector }
+
+// Returns the left path and the right one, but none that's beyond a pole.
+fn paths_beside(edge: Edge) -> List<Path> {
+  along = direction(edge)
+  ahead = if along == Vector { east: 0, north: 0 } { Vector { east: 1, north: 0 } } else { along }
+  [1, -1]
+    .filter(hand => edge.west_latitude != hand * quarter_turn or along.north != 0)
+    .map(hand => {
+      Path {
+        edge,
+        hand,
+        ahead,
+        aside: Vector { east: -hand * ahead.north, north: hand * ahead.east },
+      }
+    })
+}
+
+// Returns the meridian that the path starts just east of.
+fn Path.meridian(self) -> Longitude {
+  @edge.span.meridian_at(if @ahead.east == 0 and @aside.east < 0 { -1 } else { 0 })
+}
+
+fn Path.starts_south_of(self, other: Edge) -> Bool {
+  along = direction(other)
+  (along.turn_to(displacement(other, @edge)), along.turn_to(@ahead), along.turn_to(@aside))
+    < (0, 0, 0)
+}
+
+// Returns where the path crosses another edge, if it does.
+fn Path.crossing(self, other: Edge) -> Share? {
+  (ours, theirs, between) = (direction(@edge), direction(other), displacement(@edge, other))
+  (to_west_end, slant) = (ours.turn_to(between), ours.turn_to(theirs))
+  if (@hand * to_west_end > 0) == (@hand * (to_west_end + slant) > 0) { return none }
+
+  (part, whole) = (between.turn_to(theirs) * slant.sign(), slant.abs())
+  if 0 < part < whole { Share { part, whole } } else { none }
+}
+
+// The rings, arranged for following their edges.
+pub type Layers {
+  is_hole: List<Bool>,
+  at_north_pole: Stack,
+  index: edges.Index,
+  from_west: List<Edge>,  // all the edges, in the order of their west ends
+}
+
+pub fn Layers.new(rings: [Ring]) -> Layers {
+  var at_north_pole = Stack {}
+  for number, ring in rings {
+    if poles.held_by(ring.corners) == quarter_turn { at_north_pole.cross(number, ring.is_hole) }
+  }
+
+  var all_edges = edges.of(rings)
+  index = edges.Index.new(all_edges)
+  all_edges.sort_by_int(edge => edge.span.west)
+  Layers { is_hole: rings.map(ring => ring.is_hole), at_north_pole, index, from_west: all_edges }
+}
+
+data Crossing { at: Share, side: Size, ring: Size }
+
+// Returns the rings that the path starts within, and adds the edges that it goes on to cross.
+fn Layers.follow(self, path: Path, side: Size, edit crossings: List<Crossing>) -> Stack {
+  var stack = @at_north_pole
+  meridian = path.meridian()
+  for other in @index.near(meridian) {
+    if eastward(other.span.west, meridian) >= other.span.width { continue }
+    if path.starts_south_of(other) { stack.cross(other.ring, @is_hole[other.ring]) }
+    if path.crossing(other) is some(at) { crossings.push(Crossing { at, side, ring: other.ring }) }
+  }
+
+  // The rest of the edges that it may cross begin further east.
+  span = path.edge.span
+  first = @from_west.partition_point(other => other.span.west <= span.west)
+  for position in first..first + @from_west.size {
+    other = @from_west[position % @from_west.size]
+    if not (0 < eastward(span.west, other.span.west) < span.width) { break }
+    if path.crossing(other) is some(at) { crossings.push(Crossing { at, side, ring: other.ring }) }
+  }
+
+  stack
+}
+
+// Splits an edge wherever another crosses it or meets it. Visits each piece, from the west end,
+// with the rings on its left and on its right. An edge along a pole has only one side.
+pub fn Layers.each_piece(self, edge: Edge, visit: fn(Share, Share, [Stack])) {
+  var sides = List<Stack>(), crossings = List<Crossing>()
+  for side, path in paths_beside(edge) { sides.push(@follow(path, side, edit crossings)) }
+  crossings.sort_with((one, other) => one.at.is_before(other.at))
+
+  var from = Share { part: 0, whole: 1 }
+  for crossing in crossings {
+    if from.is_before(crossing.at) {
+      visit(from, crossing.at, sides)
+      from = crossing.at
+    }
+
+    sides[crossing.side].cross(crossing.ring, @is_hole[crossing.ring])
+  }
+
+  visit(from, Share { part: 1, whole: 1 }, sides)
+}
