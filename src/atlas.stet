@@ -1,7 +1,7 @@
 // The ranked maps of one region, drawn in one style.
 import ./frames { Frame, Width }
 import ./globe { degree }
-import ./outlines { Ring }
+import ./outlines { Ring, has_no_hole }
 import ./pictures { Picture }
 import ./ranking { Entry }
 import ./rasters { Raster }
@@ -58,13 +58,14 @@ pub fn Atlas.new(take survey: Survey, favor: Favor) -> Atlas {
   }
 }
 
-// No map that's cut open along a meridian and is called whole has a stripe in the editor's
-// outlines.
+// No map that's cut open along a meridian and is called whole has a stripe in the coasts that
+// remain. Where there's no hole, it has none in the editor's own outlines.
 pub proof fn whole_maps_have_no_stripe(rings: [Ring], favor: Favor) {
   claim if survey.of(rings) returns some(surveyed) and Atlas.new(surveyed, favor) returns atlas {
     every entry in atlas.entries {
       if entry.verdict is :whole(_) and entry.chart.projection.has_seam {
-        region.has_no_stripe(rings, entry.chart.center.longitude)
+        region.has_no_stripe_along(surveyed.region.coasts, entry.chart.center.longitude)
+          and (not has_no_hole(rings) or region.has_no_stripe(rings, entry.chart.center.longitude))
       }
     }
   }
@@ -96,7 +97,7 @@ pub fn Atlas.draw(self, entry: Entry, zoom: Zoom, width: Width) -> Picture {
     style.scale.tint(chart.stretch(place), mean_log_area)
   })
 
-  for place in @survey.shore {
+  for place in @survey.border {
     if chart.project(place) is some(point) and frame.pixel_at(point) is some((column, row)) {
       picture.mark_speck(raster, column, row)
     }

@@ -67,7 +67,7 @@ pub type Index { west: Longitude, band_width: Size, bands: List<List<Edge>> }
 const bands_per_edge = 4
 
 pub fn Index.new(edges: [Edge]) -> Index {
-  require not edges.is_empty()
+  if edges.is_empty() { return Index { west: 0, band_width: full_turn, bands: [] } }
 
   whole = span.around(edges.map(edge => edge.span))
   mean_width = edges.sum(edge => edge.span.width) / edges.size

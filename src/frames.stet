@@ -42,7 +42,7 @@ fn around(points: [Point], room: F64, width: Width) -> Frame {
 
 // The samples count too, since an outline isn't always the outermost part of its region's map.
 pub fn close_up(chart: Chart, survey: Survey, width: Width) -> Frame {
-  places = survey.shore + survey.samples.map(sample => sample.place)
+  places = survey.border + survey.samples.map(sample => sample.place)
   around(places.filter_map(place => chart.project(place)), 1.14, width)
 }
 

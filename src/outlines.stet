@@ -5,6 +5,10 @@ import ./poles
 // A closed line: its last corner joins its first.
 pub data Ring { is_hole: Bool = false, corners: List<Place> }
 
+pub spec fn has_no_hole(rings: [Ring]) -> Bool {
+  every ring in rings { not ring.is_hole }
+}
+
 const whole_turn_message: Text =
   "the edge from this corner to the next could span 0 or 360 degrees of "
     + "longitude, so add corners along the way, or write both longitudes alike"

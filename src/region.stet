@@ -5,16 +5,18 @@
 // the last decides: it's in the region if that one is an outline, and not if it's a hole.
 import ./edges { Edge }
 import ./globe { Latitude, Longitude, Place, quarter_turn }
-import ./outlines { Ring }
+import ./outlines { Ring, has_no_hole }
 import ./poles
 import ./span { Span }
+import ./trimming { Coast }
 
 data RingFacts { is_hole: Bool, holds_north_pole: Bool }
 
 pub type Region {
   rings: List<RingFacts>,
   index: edges.Index,
-  pub readonly span: Span,  // of the outlines, since a hole adds nothing
+  pub readonly coasts: List<Coast>,  // of the land that the holes leave
+  pub readonly span: Span,           // of those coasts
 }
 
 // The part of a meridian from `south` up to `north`.
@@ -25,7 +27,7 @@ pub data Run { south: Latitude, north: Latitude }
 pub spec fn has_no_stripe(rings: [Ring], center: Longitude) -> Bool {
   every ring in rings {
     every at, from in ring.corners {
-      ring.is_hole or is_unbroken(from, ring.corners[(at + 1) % ring.corners.size], center)
+      is_unbroken(from, ring.corners[(at + 1) % ring.corners.size], center)
     }
   }
 }
@@ -35,71 +37,56 @@ spec fn is_unbroken(from: Place, to: Place, center: Longitude) -> Bool {
     == globe.offset(from.longitude, to.longitude)
 }
 
-// Says that `all_edges` has the edges that leave the first `count` corners of a ring.
-spec fn has_edges(all_edges: [Edge], ring: Ring, number: Size, count: Int) -> Bool {
-  every at, corner in ring.corners {
-    if at < count {
-      all_edges.has(Edge.between(corner, ring.corners[(at + 1) % ring.corners.size], number))
+// The same, for the coasts that the holes leave.
+pub spec fn has_no_stripe_along(coasts: [Coast], center: Longitude) -> Bool {
+  every coast in coasts {
+    every at in 1..coast.corners.size {
+      is_unbroken(coast.corners[at - 1], coast.corners[at], center)
     }
   }
 }
 
+fn span_of(coasts: [Coast]) -> Span {
+  claim every center: Longitude {
+    if result.stays_whole_around(center) { has_no_stripe_along(coasts, center) }
+  }
+
+  var parts = List<Span>()
+  for coast in coasts {
+    for at in 1..coast.corners.size {
+      parts.push(Edge.between(coast.corners[at - 1], coast.corners[at], 0).span)
+    }
+  }
+
+  span.around(parts)
+}
+
 pub fn Region.new(rings: [Ring]) -> Region {
   claim every center: Longitude {
-    if result.span.stays_whole_around(center) { has_no_stripe(rings, center) }
+    if result.span.stays_whole_around(center) { has_no_stripe_along(result.coasts, center) }
   }
 
-  var all_edges = List<Edge>()
-  for number, ring in rings {
-    // No edge of an earlier ring is left out.
-    invariant every done in 0..number {
-      has_edges(all_edges, rings[done], done, rings[done].corners.size)
-    }
-
-    for at, corner in ring.corners {
-      invariant every done in 0..number {
-        has_edges(all_edges, rings[done], done, rings[done].corners.size)
-      }
-
-      all_edges.push(Edge.between(corner, ring.corners[(at + 1) % ring.corners.size], number))
+  claim every center: Longitude {
+    if has_no_hole(rings) and result.span.stays_whole_around(center) {
+      has_no_stripe(rings, center)
     }
   }
 
-  parts = all_edges.filter(edge => not rings[edge.ring].is_hole).map(edge => edge.span)
-  whole = span.around(parts)
-
-  // Each edge of an outline is one of the parts, which `around` keeps off the seam.
-  prove every center: Longitude {
-    if whole.stays_whole_around(center) { has_no_stripe(rings, center) }
-  } by {
-    prove every number, ring in rings {
-      every at, from in ring.corners {
-        ring.is_hole or is_unbroken(from, ring.corners[(at + 1) % ring.corners.size], center)
-      }
-    } by {
-      spec edge = Edge.between(from, ring.corners[(at + 1) % ring.corners.size], number)
-      prove all_edges.has(edge)
-    }
-  }
-
+  left = trimming.remains(rings)
   Region {
-    rings: rings.map(ring => {
+    rings: left.rings.map(ring => {
       RingFacts {
         is_hole: ring.is_hole,
         holds_north_pole: poles.held_by(ring.corners) == quarter_turn,
       }
     }),
-    index: edges.Index.new(all_edges),
-    span: whole,
+    index: edges.Index.new(edges.of(left.rings)),
+    span: span_of(left.coasts),
+    coasts: left.coasts,
   }
 }
 
 pub fn Region.contains(self, place: Place) -> Bool { @is_outline(@last_ring_around(place)) }
-
-// Returns whether a hole that comes after this ring keeps the place out of the region.
-pub fn Region.erases(self, place: Place, ring: Size) -> Bool {
-  @last_ring_around(place) is some(last) and last > ring and @rings[last].is_hole
-}
 
 fn Region.last_ring_around(self, place: Place) -> Size? {
   // A place on an edge goes with what's north of it. Nothing is north of the pole, so that goes

@@ -3,7 +3,6 @@
 // The region is sliced into thin strips along meridians, whose areas are added to the cells of a
 // grid. Each cell that gets any becomes one sample, at its center of area.
 import ./globe { Latitude, Place, quarter_turn, radians }
-import ./outlines { Ring }
 import ./region { Region }
 import ./span { Span, eastward }
 
@@ -11,7 +10,7 @@ import ./span { Span, eastward }
 pub data Sample { place: Place, area: F64 }
 
 const grid_size = 512
-const strips_per_ring = 16
+const strips_per_coast = 16
 const fewest_breaks = 4096           // that thinning leaves, roughly
 const most_edge_visits = 32_000_000  // about a second's work, in each pass
 const enough_samples = 2000
@@ -57,14 +56,14 @@ data Strip { west: Int, east: Int, probe: Int }
 // Its multiples have fractions that are spread evenly, and fall into step with no pattern.
 const golden_ratio = (1.0 + (5.0).sqrt()) / 2.0
 
-// Strips follow the rings, so that an islet or a thin cape can't fall between them.
-fn strips_of(region: Region, rings: [Ring], span: Span, edge_budget: Int) -> List<Strip> {
+// Strips follow the coasts, so that an islet or a thin cape can't fall between them.
+fn strips_of(region: Region, span: Span, edge_budget: Int) -> List<Strip> {
   var wanted = List<Int>()
-  for ring in rings {
-    distances = ring.corners.map(corner => eastward(span.west, corner.longitude)).sorted()
+  for coast in region.coasts {
+    distances = coast.corners.map(corner => eastward(span.west, corner.longitude)).sorted()
     (west, east) = (distances[0], distances[distances.size - 1])
     wanted.extend(distances)
-    for step in 1..strips_per_ring { wanted.push(west + (east - west) * step / strips_per_ring) }
+    for step in 1..strips_per_coast { wanted.push(west + (east - west) * step / strips_per_coast) }
   }
 
   wanted.retain(distance => distance <= span.width)
@@ -94,8 +93,8 @@ fn strips_of(region: Region, rings: [Ring], span: Span, edge_budget: Int) -> Lis
 data Slicing { span: Span, strips: List<Strip>, south: Int, north: Int, occupied: Span }
 
 // Returns none if the strips find nothing.
-fn slice(region: Region, rings: [Ring], span: Span, edge_budget: Int) -> Slicing? {
-  strips = strips_of(region, rings, span, edge_budget)
+fn slice(region: Region, span: Span, edge_budget: Int) -> Slicing? {
+  strips = strips_of(region, span, edge_budget)
   var south: Int = quarter_turn, north: Int = -quarter_turn, west: Int = span.width, east = 0
   for strip in strips {
     for run in region.runs_along(span.meridian_at(strip.probe)) {
@@ -117,15 +116,11 @@ fn slice(region: Region, rings: [Ring], span: Span, edge_budget: Int) -> Slicing
   }
 }
 
-// The rings may reach far beyond the region, where a hole sticks out or has erased part of an
-// outline. A grid that covered them all would have few cells left for the region.
-fn slice_closely(region: Region, rings: [Ring], edge_budget: Int) -> Slicing? {
-  rough = try slice(region, rings, region.span, edge_budget)
-  if rough.occupied == rough.span {
-    rough
-  } else {
-    slice(region, rings, rough.occupied, edge_budget)
-  }
+// The span may reach far beyond what the strips find, where an outline has a spike with no width. A
+// grid that covered it all would have few cells left for the region.
+fn slice_closely(region: Region, edge_budget: Int) -> Slicing? {
+  rough = try slice(region, region.span, edge_budget)
+  if rough.occupied == rough.span { rough } else { slice(region, rough.occupied, edge_budget) }
 }
 
 // Strips that lie side by side: their total width, and the sum of each one's width times its two
@@ -213,8 +208,8 @@ fn Grid.merged(self, block: Int) -> List<Cell> {
 }
 
 // Returns no samples if the region has no area.
-pub fn of(region: Region, rings: [Ring], edge_budget: Int = most_edge_visits) -> List<Sample> {
-  slicing = slice_closely(region, rings, edge_budget) else return []
+pub fn of(region: Region, edge_budget: Int = most_edge_visits) -> List<Sample> {
+  slicing = slice_closely(region, edge_budget) else return []
   fine = fill_grid(region, slicing)
   var block = 8, cells = fine.merged(block)
   while cells.size < enough_samples and block > 1 {

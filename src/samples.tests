@@ -1,12 +1,9 @@
 import math { pi }
 import random
 import ./globe { degree }
-import ./helpers { GridRing, box, cap, rings_of }
+import ./helpers { GridRing, box, cap, region_of, rings_of }
 
-fn samples_of(text: Str) -> List<Sample> {
-  rings = outlines.parse(text)
-  of(Region.new(rings), rings)
-}
+fn samples_of(text: Str) -> List<Sample> { of(region_of(text)) }
 
 fn total(samples: [Sample]) -> F64 { samples.sum(sample => sample.area) }
 
@@ -95,11 +92,10 @@ test "a coast that's too fine for the budget is still measured closely" {
     "outline\n{teeth.join("")}{row} {10.0 + F64(row) / 7000.0}\n{row} {F64(row) / 7000.0}\n"
   })
 
-  rings = outlines.parse(saws.join(""))
-  region = Region.new(rings)
-  expect 4000 < strips_of(region, rings, region.span, edge_budget: 1).size < 10_000
+  region = region_of(saws.join(""))
+  expect 4000 < strips_of(region, region.span, edge_budget: 1).size < 10_000
   expect is_close(
-    total(of(region, rings, edge_budget: 1)),
+    total(of(region, edge_budget: 1)),
     [0.0, 1.0, 2.0, 3.0].sum(south => box_area(south, south + 0.5, 10.0)),
     1e-3,
   )
@@ -114,8 +110,7 @@ fn share_found(pitch: F64, width: F64) -> F64 {
   })
 
   bars = List.filled_by(10, row => box(F64(row + 2), F64(row + 2) + 0.01, 0.0, 5000.0 * pitch))
-  rings = outlines.parse((islands + bars).join(""))
-  found = of(Region.new(rings), rings, edge_budget: 1)
+  found = of(region_of((islands + bars).join("")), edge_budget: 1)
   total(found.filter(sample => sample.place.latitude < 1_500_000))
     / box_area(0.0, 1.0, 5000.0 * width)
 }
@@ -145,8 +140,7 @@ test "a region with no area has no samples" {
 
 test "the area matches a count of evenly spread places" (first: GridRing, rest: List<GridRing>) {
   set_time_limit(120s)
-  rings = rings_of(first, rest.first_items(2))
-  region = Region.new(rings)
+  region = Region.new(rings_of(first, rest.first_items(2)))
 
   // A sunflower spiral gives each place the same share of the globe.
   count = 20_000
@@ -156,5 +150,5 @@ test "the area matches a count of evenly spread places" (first: GridRing, rest: 
     if region.contains(helpers.place(latitude, F64(step) * 137.507764)) { inside += 1 }
   }
 
-  expect (total(of(region, rings)) / (4.0 * pi)).is_near(F64(inside) / F64(count), 0.01)
+  expect (total(of(region)) / (4.0 * pi)).is_near(F64(inside) / F64(count), 0.01)
 }

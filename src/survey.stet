@@ -3,24 +3,24 @@ import vectors { Vec3 }
 import ./charts { Spread }
 import ./edges { Edge }
 import ./globe { Latitude, Longitude, Place, degree, half_turn, quarter_turn }
-import ./outlines { Ring }
-import ./region { Region, has_no_stripe }
+import ./outlines { Ring, has_no_hole }
+import ./region { Region, has_no_stripe, has_no_stripe_along }
 import ./samples { Sample }
+import ./trimming { Coast }
 
 pub type Survey {
   pub readonly region: Region,
   pub readonly samples: List<Sample>,
   pub readonly area: F64,            // on a globe of radius 1
-  pub readonly border: List<Place>,  // along its rings, at most a degree apart
-  pub readonly shore: List<Place>,   // the border, but for what a hole has erased
+  pub readonly border: List<Place>,  // along its coasts, at most a degree apart
   border_positions: List<Vec3<F64>>,
 }
 
-fn places_along(ring: Ring, number: Size) -> List<Place> {
+fn places_along(coast: Coast) -> List<Place> {
   var places = List<Place>()
-  for at, corner in ring.corners {
+  for at, corner in coast.corners {
     places.push(corner)
-    edge = Edge.between(corner, ring.corners[(at + 1) % ring.corners.size], number)
+    edge = Edge.between(corner, coast.corners.get(at + 1) else break, 0)
     rise = edge.east_latitude - edge.west_latitude
     steps = max(edge.span.width, rise.abs()).ceil_div(degree)
     for step in 1..steps {
@@ -34,64 +34,28 @@ fn places_along(ring: Ring, number: Size) -> List<Place> {
   places
 }
 
-// This is about 11 m, which is well beyond the rounding of a place on an edge.
-const nudge = 100
-
-// Returns whether a place right beside this one matches.
-fn is_beside(place: Place, matches: fn(Place) -> Bool) -> Bool {
-  [(-nudge, -nudge), (-nudge, nudge), (nudge, -nudge), (nudge, nudge)].any(((north, east)) => {
-    matches(Place {
-      latitude: (place.latitude + north).clamp(-quarter_turn, quarter_turn),
-      longitude: globe.meridian(place.longitude + east),
-    })
-  })
-}
-
-fn touches(region: Region, place: Place) -> Bool { is_beside(place, it => region.contains(it)) }
-
-// Returns the border and the shore. A hole's rim is part of both where the region touches it, and
-// not where it sticks out.
-fn border_of(rings: [Ring], region: Region) -> (List<Place>, List<Place>) {
-  last_hole = rings.find_last_where(ring => ring.is_hole) else 0
-  var border = List<Place>(), shore = List<Place>()
-  for number, ring in rings {
-    var places = places_along(ring, number)
-    if ring.is_hole { places.retain(place => touches(region, place)) }
-    border.extend(places)
-
-    // Not touching isn't enough to leave a place out, since an islet may be thinner than a nudge.
-    if number < last_hole {
-      places.retain(place => {
-        touches(region, place) or not is_beside(place, it => region.erases(it, number))
-      })
-    }
-
-    shore.append(places)
-  }
-
-  (border, shore)
-}
-
 // Returns none if the rings enclose no area.
 pub fn of(rings: [Ring]) -> Survey? {
   claim if result is some(made) {
     every center: Longitude {
-      if made.region.span.stays_whole_around(center) { has_no_stripe(rings, center) }
+      if made.region.span.stays_whole_around(center) {
+        has_no_stripe_along(made.region.coasts, center)
+          and (not has_no_hole(rings) or has_no_stripe(rings, center))
+      }
     }
   }
 
   region = Region.new(rings)
-  found = samples.of(region, rings)
+  found = samples.of(region)
   if found.is_empty() { return none }
 
-  (border, shore) = border_of(rings, region)
+  border = region.coasts.flat_map(places_along)
   Survey {
     region,
     area: found.sum(sample => sample.area),
     samples: found,
     border_positions: border.map(place => place.position()),
     border,
-    shore,
   }
 }
 
