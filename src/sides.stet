@@ -3,7 +3,7 @@
 // Each side is followed by a path that's infinitely close to the edge, and nothing is rounded. So
 // no sliver is too thin to be found, and edges that run together have nothing between them.
 import ./edges { Edge }
-import ./globe { Longitude, Place, quarter_turn }
+import ./globe { Latitude, Longitude, Place, quarter_turn }
 import ./outlines { Ring }
 import ./poles
 import ./span { eastward }
@@ -101,24 +101,45 @@ fn Path.crossing(self, other: Edge) -> Share? {
   if 0 < part < whole { Share { part, whole } } else { none }
 }
 
+// A ring's corners are all between `south` and `north`.
+data RingFacts { is_hole: Bool, pole: Latitude?, south: Latitude, north: Latitude }
+
+fn RingFacts.new(ring: Ring) -> RingFacts {
+  var south: Latitude = quarter_turn, north: Latitude = -quarter_turn
+  for corner in ring.corners {
+    south = min(south, corner.latitude)
+    north = max(north, corner.latitude)
+  }
+
+  RingFacts { is_hole: ring.is_hole, pole: poles.held_by(ring.corners), south, north }
+}
+
+// Returns true only if the ring holds nothing beside the edge.
+fn RingFacts.is_clear_of(self, edge: Edge) -> Bool {
+  @pole is none
+    and (@north < min(edge.west_latitude, edge.east_latitude)
+      or @south > max(edge.west_latitude, edge.east_latitude))
+}
+
 // The rings, arranged for following their edges.
 pub type Layers {
-  is_hole: List<Bool>,
+  rings: List<RingFacts>,
   at_north_pole: Stack,
   index: edges.Index,
   from_west: List<Edge>,  // all the edges, in the order of their west ends
 }
 
 pub fn Layers.new(rings: [Ring]) -> Layers {
+  facts = rings.map(ring => RingFacts.new(ring))
   var at_north_pole = Stack {}
-  for number, ring in rings {
-    if poles.held_by(ring.corners) == quarter_turn { at_north_pole.cross(number, ring.is_hole) }
+  for number, ring in facts {
+    if ring.pole == quarter_turn { at_north_pole.cross(number, ring.is_hole) }
   }
 
   var all_edges = edges.of(rings)
   index = edges.Index.new(all_edges)
   all_edges.sort_by_int(edge => edge.span.west)
-  Layers { is_hole: rings.map(ring => ring.is_hole), at_north_pole, index, from_west: all_edges }
+  Layers { rings: facts, at_north_pole, index, from_west: all_edges }
 }
 
 data Crossing { at: Share, side: Size, ring: Size }
@@ -128,8 +149,9 @@ fn Layers.follow(self, path: Path, side: Size, edit crossings: List<Crossing>) -
   var stack = @at_north_pole
   meridian = path.meridian()
   for other in @index.near(meridian) {
-    if eastward(other.span.west, meridian) >= other.span.width { continue }
-    if path.starts_south_of(other) { stack.cross(other.ring, @is_hole[other.ring]) }
+    ring = @rings[other.ring]
+    if ring.is_clear_of(path.edge) or other.crossing(meridian) is none { continue }
+    if path.starts_south_of(other) { stack.cross(other.ring, ring.is_hole) }
     if path.crossing(other) is some(at) { crossings.push(Crossing { at, side, ring: other.ring }) }
   }
 
@@ -159,7 +181,7 @@ pub fn Layers.each_piece(self, edge: Edge, visit: fn(Share, Share, [Stack])) {
       from = crossing.at
     }
 
-    sides[crossing.side].cross(crossing.ring, @is_hole[crossing.ring])
+    sides[crossing.side].cross(crossing.ring, @rings[crossing.ring].is_hole)
   }
 
   visit(from, Share { part: 1, whole: 1 }, sides)
