@@ -162,3 +162,59 @@ test "a sliver that a hole leaves, or that an outline puts back, is still cut by
     expect (entry.verdict is :cut(_)) == entry.chart.projection.has_seam
   }
 }
+
+// Expects each projection to have the same remark for both, and a score within 1%.
+fn check_ranked_alike(trimmed: Text, direct: Text) {
+  found = rank(survey_of(trimmed), :area)
+  for wanted in rank(survey_of(direct), :area) {
+    entry =
+      found.first_where(it => it.chart.projection == wanted.chart.projection) else panic("lost")
+    ((remark, score), (wanted_remark, wanted_score)) = (entry.unfairness(), wanted.unfairness())
+    expect remark == wanted_remark
+    expect (score - wanted_score).abs() <= wanted_score / 100
+  }
+}
+
+test "two far capes that slanting holes leave are ranked as if drawn directly" {
+  set_time_limit(120s)
+  check_ranked_alike(
+    "outline\n-15.637823 -82.229953\n-15.662789 -82.311482\n-16.626181 -82.14654\n"
+      + "hole\n-15.448338 -82.073348\n-16.174921 -82.803402\n-16.854969 -82.126586\n"
+      + "-16.128387 -81.396533\n"
+      + "outline\n41.789302 20.16542\n34.619099 24.989568\n39.359793 29.658592\n"
+      + "hole\n33.063711 24.606733\n41.111567 31.034953\n46.846578 23.854966\n38.798722 17.426746\n",
+    "outline\n-15.652767 -82.278753\n-15.662789 -82.311482\n-15.682057 -82.308183\n"
+      + "outline\n39.236938 29.537594\n39.359793 29.658592\n39.364652 29.639606\n",
+  )
+}
+
+type Reach = Int where -50 <= it <= 50  // in hundredths of a degree
+data Tip { one: (Reach, Reach), other: (Reach, Reach) }
+
+// Returns a ring around the tip's corner at `at`. Each corner is so many of its two sides from
+// there.
+fn Tip.ring(self, kind: Str, at: (F64, F64), corners: [(Int, Int)]) -> Text {
+  lines = corners.map(((ones, others)) => {
+    (north, east) = (ones * @one.0 + others * @other.0, ones * @one.1 + others * @other.1)
+    "{at.0 + F64(north) / 100.0} {at.1 + F64(east) / 100.0}\n"
+  })
+
+  "{kind}\n{lines.join("")}"
+}
+
+test "the tips that holes leave of any two triangles are ranked as if drawn directly" (
+  tips: [Tip; 2],
+) {
+  set_time_limit(120s)
+  var trimmed = "", direct = ""
+  for number, at in [(-15.0, 130.0), (40.0, -120.0)] {
+    tip = tips[number]
+    if tip.one.0 * tip.other.1 == tip.one.1 * tip.other.0 { return }
+
+    trimmed.add(tip.ring("outline", at, [(0, 0), (10, 0), (0, 10)]))
+    trimmed.add(tip.ring("hole", at, [(2, -1), (-1, 2), (-11, 22), (22, -11)]))
+    direct.add(tip.ring("outline", at, [(0, 0), (1, 0), (0, 1)]))
+  }
+
+  check_ranked_alike(trimmed, direct)
+}
