@@ -54,7 +54,7 @@ fn span_of(coasts: [Coast]) -> Span {
   var parts = List<Span>()
   for coast in coasts {
     for at in 1..coast.corners.size {
-      parts.push(Edge.between(coast.corners[at - 1], coast.corners[at], 0).span)
+      parts.push(Edge.between(coast.corners[at - 1], coast.corners[at], coast.ring).span)
     }
   }
 

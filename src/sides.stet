@@ -24,23 +24,18 @@ fn Share.is_before(self, other: Share) -> Bool {
   i128(@part) * i128(other.whole) < i128(other.part) * i128(@whole)
 }
 
-// Rounds toward 0.
-fn Share.times(self, length: Int) -> Int { Int(i128(length) * i128(@part) / i128(@whole)) }
+fn Share.times(self, length: Int) -> Int {
+  Int((i128(length) * i128(@part)).floor_div(i128(@whole)))
+}
 
-// Returns the ends of a part of an edge. Each is rounded away from the other, so none of it is
-// lost.
-pub fn ends_of(edge: Edge, from: Share, to: Share) -> (Place, Place) {
-  (along, rest) = (direction(edge), Share { ..to, part: to.whole - to.part })
-  (
-    Place {
-      latitude: edge.west_latitude + from.times(along.north),
-      longitude: edge.span.meridian_at(from.times(along.east)),
-    },
-    Place {
-      latitude: edge.east_latitude - rest.times(along.north),
-      longitude: edge.span.meridian_at(along.east - rest.times(along.east)),
-    },
-  )
+// Rounds south and west, so two edges that cross agree on the place. No land is lost to a seam that
+// way, since a map includes its west edge and not its east one.
+pub fn place_along(edge: Edge, share: Share) -> Place {
+  along = direction(edge)
+  Place {
+    latitude: edge.west_latitude + share.times(along.north),
+    longitude: edge.span.meridian_at(share.times(along.east)),
+  }
 }
 
 data Vector { east: Int, north: Int }

@@ -8,7 +8,7 @@ fn first_edge(text: Str) -> List<((Place, Place), List<List<Size>>)> {
   edge = edges.of(rings)[0]
   var pieces = List<((Place, Place), List<List<Size>>)>()
   Layers.new(rings).each_piece(edge, (from, to, sides) => {
-    pieces.push((ends_of(edge, from, to), sides.map(side => side.holes)))
+    pieces.push(((place_along(edge, from), place_along(edge, to)), sides.map(side => side.holes)))
   })
 
   pieces
@@ -24,11 +24,11 @@ test "an edge is split by holes that cross it or run along it, over the date lin
   ]
 }
 
-test "a piece that's shorter than a millionth of a degree is found, and rounded outward" {
+test "a piece that's shorter than a millionth of a degree is found, and rounded west" {
   // The hole's tip is a millionth of a degree across the edge.
   pieces = first_edge("outline\n0 0\n0 10\n-5 5\nhole\n-0.000001 5\n60 4\n60 6")
   expect pieces.size == 3
-  expect pieces[1] == ((place(0.0, 4.999999), place(0.0, 5.000001)), [[1], [1]])
+  expect pieces[1] == ((place(0.0, 4.999999), place(0.0, 5.0)), [[1], [1]])
 }
 
 test "an edge along a pole has one side" {

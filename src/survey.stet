@@ -20,7 +20,7 @@ fn places_along(coast: Coast) -> List<Place> {
   var places = List<Place>()
   for at, corner in coast.corners {
     places.push(corner)
-    edge = Edge.between(corner, coast.corners.get(at + 1) else break, 0)
+    edge = Edge.between(corner, coast.corners.get(at + 1) else break, coast.ring)
     rise = edge.east_latitude - edge.west_latitude
     steps = max(edge.span.width, rise.abs()).ceil_div(degree)
     for step in 1..steps {

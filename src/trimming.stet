@@ -4,19 +4,25 @@ import ./globe { Place }
 import ./outlines { Ring }
 import ./sides { Layers, Share, Stack }
 
-// A line along a ring, or along a part of one. Its last corner doesn't join its first.
-pub data Coast { corners: List<Place> }
+// A line that begins along one ring, and may go on along others. Its last corner doesn't join its
+// first.
+pub data Coast { ring: Size, corners: List<Place> }
 
 // The rings hold the same places as those that were given. The coasts go all round those places.
 pub data Remains { rings: List<Ring>, coasts: List<Coast> }
 
-fn whole_coast(ring: Ring) -> Coast { Coast { corners: ring.corners + [ring.corners[0]] } }
+fn whole_coast(ring: Ring, number: Size) -> Coast {
+  Coast { ring: number, corners: ring.corners + [ring.corners[0]] }
+}
+
+// A part of an edge that has land beside it.
+data Shore { ring: Size, from: Place, to: Place }
 
 // What's been seen of one ring, beside all the edges.
 data Trace {
   decides: Bool = false,     // that some place is land, or that some land is erased
   is_trimmed: Bool = false,  // a later hole reaches its edge
-  coasts: List<Coast> = [],  // the parts of its edge that have land beside them
+  shores: List<Shore> = [],
 }
 
 fn is_land(stack: Stack) -> Bool {
@@ -29,8 +35,8 @@ fn deciding_ring(stack: Stack) -> Size? {
   stack.holes.get(stack.holes.partition_point(hole => hole < outline)) else outline
 }
 
-// Notes what's beside an edge. Returns its parts that have land beside them, from its west end.
-fn trace_edge(layers: Layers, edge: Edge, edit traces: [Trace]) -> List<(Place, Place)> {
+// Notes what's beside the edge that leaves `corner`.
+fn trace_edge(layers: Layers, edge: Edge, corner: Place, edit traces: [Trace]) {
   var parts = List<(Share, Share)>()
   layers.each_piece(edge, (from, to, stacks) => {
     for stack in stacks {
@@ -48,14 +54,13 @@ fn trace_edge(layers: Layers, edge: Edge, edit traces: [Trace]) -> List<(Place, 
     }
   })
 
-  parts.map(((from, to)) => sides.ends_of(edge, from, to))
-}
-
-fn Trace.add_coast(edit self, from: Place, to: Place) {
-  if edit @coasts.last() is some(coast) and coast.corners.last() == from {
-    coast.corners.push(to)
-  } else {
-    @coasts.push(Coast { corners: [from, to] })
+  if edge.west_end() != corner { parts = parts.reversed().map(((west, east)) => (east, west)) }
+  for (from, to) in parts {
+    traces[edge.ring].shores.push(Shore {
+      ring: edge.ring,
+      from: sides.place_along(edge, from),
+      to: sides.place_along(edge, to),
+    })
   }
 }
 
@@ -67,35 +72,58 @@ fn traces_of(rings: [Ring]) -> List<Trace> {
   for number, ring in rings {
     for at, corner in ring.corners {
       edge = Edge.between(corner, ring.corners[(at + 1) % ring.corners.size], number)
-      parts = trace_edge(layers, edge, edit traces)
-      if edge.west_end() == corner {
-        for (west, east) in parts { traces[number].add_coast(west, east) }
-      } else {
-        for (west, east) in reverse parts { traces[number].add_coast(east, west) }
-      }
+      trace_edge(layers, edge, corner, edit traces)
     }
   }
 
   traces
 }
 
-pub fn remains(rings: [Ring]) -> Remains {
-  if rings.all(ring => not ring.is_hole) {
-    return Remains { rings, coasts: rings.map(whole_coast) }
+// Joins shores end to end, so that an island has one coast whichever rings it was cut from.
+fn joined(shores: [Shore]) -> List<Coast> {
+  var ending_at = Map<Place, List<Size>>()
+  for number, shore in shores {
+    for end in [shore.from, shore.to] { ending_at.get_or_insert(end, []).push(number) }
   }
 
-  var kept = List<Ring>(), coasts = List<Coast>()
+  var coasts = List<Coast>(), is_joined = List.filled(shores.size, false)
+  for number, first in shores {
+    if replace(edit is_joined[number], true) { continue }
+
+    var here = first.to, corners: List<Place> = [first.from, first.to]
+    while ending_at.get_or_insert(here, []).pop() is some(next) {
+      if replace(edit is_joined[next], true) { continue }
+
+      here = if shores[next].from == here { shores[next].to } else { shores[next].from }
+      corners.push(here)
+    }
+
+    coasts.push(Coast { ring: first.ring, corners })
+  }
+
+  coasts
+}
+
+pub fn remains(rings: [Ring]) -> Remains {
+  if rings.all(ring => not ring.is_hole) {
+    return Remains { rings, coasts: List.filled_by(rings.size, at => whole_coast(rings[at], at)) }
+  }
+
+  var kept = List<Ring>(), coasts = List<Coast>(), shores = List<Shore>()
   for number, trace in traces_of(rings) {
     ring = rings[number]
     if not ring.is_hole and not trace.is_trimmed {
       kept.push(ring)
-      coasts.push(whole_coast(ring))
+      coasts.push(whole_coast(ring, number))
     } else if trace.decides {
       kept.push(ring)
-      coasts.extend(trace.coasts)
+      shores.extend(trace.shores)
     }
   }
 
   // Without an erased outline, its hole may have nothing to erase. A third look never drops more.
-  if kept.size < rings.size { remains(kept) } else { Remains { rings: kept, coasts } }
+  if kept.size < rings.size { return remains(kept) }
+
+  // Where the search starts can depend on the first corner, so the coasts keep the file's order.
+  Remains { rings: kept, coasts: (coasts + joined(shores)).sorted_by(coast => coast.ring) }
 }

@@ -1,0 +1,51 @@
+import ./helpers { box, place }
+
+fn coasts_of(text: Str) -> List<List<Place>> {
+  remains(outlines.parse(text)).coasts.map(it => it.corners)
+}
+
+test "an island that a hole cuts from an outline has one coast, in the outline's order" {
+  trimmed = "outline\n20 0\n0 20\n0 0\n" + "hole\n-5 10\n25 10\n0 40\n"
+  islet = box(50.0, 51.0, 0.0, 3.0)
+  expect coasts_of(trimmed + islet) == coasts_of("outline\n20 0\n10 10\n0 10\n0 0\n" + islet)
+}
+
+test "a hole that's a copy of its outline leaves nothing, not even a spike" {
+  corners = "0 0\n0 9\n0 20\n0 9\n9 9\n"
+  expect remains(outlines.parse("outline\n{corners}hole\n{corners}"))
+    == Remains { rings: [], coasts: [] }
+}
+
+test "land that holes leave in the middle of an outline remains, though none of its edge does" {
+  frame = [
+    (-1.0, 3.0, -1.0, 11.0),
+    (6.0, 11.0, -1.0, 11.0),
+    (0.0, 9.0, -1.0, 3.0),
+    (0.0, 9.0, 6.0, 11.0),
+  ]
+  holes = frame.map(((south, north, west, east)) => box(south, north, west, east, "hole"))
+  [coast] = coasts_of(box(0.0, 10.0, 0.0, 10.0) + holes.join("")) else panic("it isn't one island")
+  expect coast.has(place(3.0, 3.0)) and coast.has(place(6.0, 6.0))
+  expect coast.all(it => [it.latitude, it.longitude].all(angle => 3_000_000 <= angle <= 6_000_000))
+}
+
+// Few places, so that shores often meet, fork and repeat.
+type Spot = Int where 0 <= it <= 5
+
+fn spots(one: Place, other: Place) -> (Int, Int) {
+  (min(one.longitude, other.longitude), max(one.longitude, other.longitude))
+}
+
+test "joining keeps each shore once" (ends: List<(Spot, Spot)>) {
+  shores = ends.map(((from, to)) => Shore {
+    ring: 0,
+    from: Place { latitude: 0, longitude: from },
+    to: Place { latitude: 0, longitude: to },
+  })
+
+  found = joined(shores).flat_map(coast => {
+    List.filled_by(coast.corners.size - 1, at => spots(coast.corners[at], coast.corners[at + 1]))
+  })
+
+  expect found.sorted() == shores.map(it => spots(it.from, it.to)).sorted()
+}
