@@ -1,7 +1,7 @@
 // What remains of the editor's rings, once her holes have erased what they cover.
 import ./edges { Edge }
 import ./globe { Place }
-import ./outlines { Ring }
+import ./outlines { Ring, has_no_hole }
 import ./sides { Layers, Share, Stack }
 
 // A line that begins along one ring, and may go on along others. Its last corner doesn't join its
@@ -105,6 +105,13 @@ fn joined(shores: [Shore]) -> List<Coast> {
 }
 
 pub fn remains(rings: [Ring]) -> Remains {
+  // Without a hole, each outline is a coast, all the way round.
+  claim if has_no_hole(rings) {
+    result.coasts.size == rings.size and every number, ring in rings {
+      result.coasts[number].corners == ring.corners + [ring.corners[0]]
+    }
+  }
+
   if rings.all(ring => not ring.is_hole) {
     return Remains { rings, coasts: List.filled_by(rings.size, at => whole_coast(rings[at], at)) }
   }
