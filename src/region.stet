@@ -46,13 +46,11 @@ pub spec fn has_no_stripe_along(coasts: [Coast], center: Longitude) -> Bool {
   }
 }
 
-spec fn span_before(coast: Coast, at: Int) -> Span {
-  Edge.between(coast.corners[at - 1], coast.corners[at], coast.ring).span
-}
-
 // Says that `parts` has the span of each of the coast's edges.
 spec fn has_spans(parts: [Span], coast: Coast) -> Bool {
-  every at in 1..coast.corners.size { parts.has(span_before(coast, at)) }
+  every at in 1..coast.corners.size {
+    parts.has(Edge.between(coast.corners[at - 1], coast.corners[at], coast.ring).span)
+  }
 }
 
 fn span_of(coasts: [Coast]) -> Span {
@@ -66,9 +64,6 @@ fn span_of(coasts: [Coast]) -> Span {
     invariant every done in 0..number { has_spans(parts, coasts[done]) }
 
     for at in 1..coast.corners.size {
-      invariant every done in 0..number { has_spans(parts, coasts[done]) }
-      invariant every done in 1..at { parts.has(span_before(coast, done)) }
-
       parts.push(Edge.between(coast.corners[at - 1], coast.corners[at], coast.ring).span)
     }
   }
@@ -78,14 +73,6 @@ fn span_of(coasts: [Coast]) -> Span {
   // Each edge is one of the parts, which `around` keeps off the seam.
   prove every center: Longitude {
     if whole.stays_whole_around(center) { has_no_stripe_along(coasts, center) }
-  } by {
-    prove every coast in coasts {
-      every at in 1..coast.corners.size {
-        is_unbroken(coast.corners[at - 1], coast.corners[at], center)
-      }
-    } by {
-      prove parts.has(span_before(coast, at))
-    }
   }
 
   whole
@@ -108,16 +95,6 @@ pub fn Region.new(rings: [Ring]) -> Region {
   prove every center: Longitude {
     if has_no_hole(rings) and has_no_stripe_along(left.coasts, center) {
       has_no_stripe(rings, center)
-    }
-  } by {
-    prove every number, ring in rings {
-      every at, from in ring.corners {
-        is_unbroken(from, ring.corners[(at + 1) % ring.corners.size], center)
-      }
-    } by {
-      spec corners = left.coasts[number].corners
-      prove corners[at] == from and corners[at + 1] == ring.corners[(at + 1) % ring.corners.size]
-      prove is_unbroken(corners[at], corners[at + 1], center)
     }
   }
 
