@@ -145,3 +145,23 @@ test "turning a region over the date line changes nothing" (
   expect Region.new(rings_of(first, rest, turn)).runs_along(globe.meridian(longitude + turn))
     == Region.new(rings_of(first, rest)).runs_along(longitude)
 }
+
+test "trimming loses no land from the region or from its span, whatever shape the rings are" (
+  first: GridRing,
+  rest: List<GridRing>,
+  turn: Longitude,
+) {
+  set_time_limit(120s)
+  rings = rings_of(first, rest.first_items(5), turn)
+  (region, alone) =
+    (Region.new(rings), rings.map(it => Region.new([Ring { ..it, is_hole: false }])))
+  for step in 0..2000 {
+    here = place(F64(step) * 0.0897 - 89.7, F64(step) * 137.507764 + globe.degrees(turn))
+    is_land =
+      alone.find_last_where(it => it.contains(here)) is some(last) and not rings[last].is_hole
+    expect region.contains(here) == is_land
+    if is_land {
+      expect span.eastward(region.span.west, here.longitude) <= region.span.width
+    }
+  }
+}

@@ -13,3 +13,9 @@ awk 'BEGIN {
 "$PROGRAM" coast --favor area > out
 grep -q 'about 3,870,000 km²' out
 grep -q '^Fairest: Lambert azimuthal equal-area, at 0.00°N 180.00°[EW]' out
+
+# The same coast, with its east half erased.
+printf 'hole\n-20 180\n-20 200\n20 200\n20 180\n' >> coast
+"$PROGRAM" coast --favor area > out
+grep -q 'about 1,930,000 km²' out
+grep -q 'Albers.* 175.00°E' out
