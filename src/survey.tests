@@ -169,8 +169,16 @@ test "a slanting sliver counts as far as it goes, however thin" (
     }),
   })
 
-  found = of(rings) else panic("the sliver has no area")
+  // The thinnest may have no area that sampling finds, so there's an islet to its south.
+  islet = outlines.parse(box(-2.0, -1.0, globe.degrees(west), globe.degrees(west + degree)))
+  found = of(rings + islet) else panic("the islet has no area")
   expect found.region.span == span.Span { west, width: cut * degree }
   expect found.border.map(it => eastward(west, it.longitude)).max() == cut * degree
   expect found.border.map(it => it.latitude).max() == cut * degree / 10
+}
+
+test "a lone sliver that's too thin to measure has no survey, whether it's trimmed or drawn so" {
+  trimmed = "outline\n0 0\n17 170\n40 0\nhole\n0.000001 0\n3.2 32\n0 175\n80 175\n80 0\n"
+  expect of(outlines.parse(each(trimmed, "outline\n0 0\n3.2 32\n0.000001 0\n"))) is none
+  expect survey_of(trimmed + box(-2.0, -1.0, 0.0, 1.0)).region.span.width == 32 * degree
 }
