@@ -42,6 +42,9 @@ round, so one that spans 180° or more needs a corner along the way. A ring that
 holds the pole on its smaller side, unless it's closed by going to a pole and back along one
 meridian, when it holds that pole. Where rings overlap, the later one decides.
 
+A hole can trim an outline, and may stick out beyond it. Only the land that remains, however thin,
+decides whether a map cuts the region, whether it can show it, and where it's centered.
+
 An edge between two numbers for one meridian, such as 180 and -180 or 0 and 360, could have no length
 or go the whole way round, so it's refused. Add corners along the way, or write both longitudes alike.
 If either end is at a pole, it's accepted and spans no longitude.
@@ -54,10 +57,12 @@ Proved, for calls that return:
   region holds it, are only tested.
 - An edge joins its corners the short way round, and where it crosses a meridian doesn't depend on
   where the date line is.
-- If a map that's cut open along a meridian is ranked as whole, no edge of your outlines runs off one
-  side of it and back in at the other. The proof goes from the rings that were read to each corner's
-  longitude from the map's center. That the formulas then draw no tear is only tested, as is which
-  projections have such a cut, and whether a region is whole on the others.
+- In a file with no hole, if a map that's cut open along a meridian is ranked as whole, no edge of
+  your outlines runs off one side of it and back in at the other. The proof goes from the rings that
+  were read to each corner's longitude from the map's center. That the formulas then draw no tear is
+  only tested, as is which projections have such a cut, and whether a region is whole on the others.
+- In a file with holes, the same holds for the coasts that were found for the land that remains.
+  Finding them is only tested.
 - The ranking has each projection once, with the verdict for the center that it names. It puts whole
   maps above cut ones, those above maps that can't show the region, and lower scores first.
 - No map that the search tried, of any projection at any center, beats the pick by that order. The
@@ -70,6 +75,9 @@ Proved, for calls that return:
 Only tested:
 - The projections and their stretching, against textbook examples, round trips and measurements.
 - Which places a region holds, how a ring is closed at a pole, and whether a map can show the region.
+- What remains once holes have erased land: against plain models, against the same land drawn
+  directly, and on slivers down to a millionth of a degree. An outline and the hole that erases it
+  change nothing, and trimmed land has the direct drawing's remarks, with scores within 1%.
 - The weighting by true area, against exact areas, including 10,000 islets and a comb of 5,000 capes.
   Where very many corners share their meridians with many edges, the area is an estimate, which
   is within 10% on the rows of thin islands tested.
