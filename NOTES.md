@@ -9,21 +9,24 @@ None.
 3. Each pixel is counted as exactly one of inside, outside or off the globe.
 4. A pixel shows the place that the projection really puts there, tinted by the real stretching.
 5. The map that's picked is the fairest of those tried, and never cuts my region if another doesn't.
-6. A mistake in my outlines is reported with its line, and never guessed at. So is an edge that
-   could be read two ways.
+6. A mistake in my outlines is reported with its line, and in GeoJSON its column, and never guessed
+   at. So is an edge that could be read two ways.
 7. Land that I've erased has no say in the ranking.
 8. A map that's called whole has no stripe across any land that remains, however thin.
+9. From GeoJSON, my region is exactly the land that some chosen polygon covers within the box,
+   whatever the file's order.
+10. A feature that I didn't choose has no say.
 
 ## Other rules
 - The globe is a sphere of radius 6,371 km, and corners are rounded to a millionth of a degree.
 - A longitude may be from -360 to 360. One comma may separate a corner's numbers, and any other is
   a mistake.
-- A corner at a pole keeps its longitude, so a wedge whose sides are meridians has two corners there.
+- A typed corner at a pole keeps its longitude, so a wedge whose sides are meridians has two corners there.
   It needs none between them however wide it is, unless it's exactly 180° or has most of the globe.
-- A ring that crosses itself holds what it goes round an odd number of times. One that halves the
-  globe exactly holds the north pole, unless it's closed through the south one.
-- An edge of exactly 180° of longitude is refused. So are outlines that together enclose no area,
-  which is the one mistake that has no line.
+- A ring that crosses itself holds what it goes round an odd number of times. A typed one that halves
+  the globe exactly holds the north pole, unless it's closed through the south one.
+- A typed edge of exactly 180° of longitude is refused. So are outlines that together enclose no
+  area, which is the one mistake in a file that has no line.
 - Whether an edge is a whole turn, and whether it ends at a pole, are judged to a millionth of a
   degree.
 - A map that has to cut a region, as one that goes round the globe or a pole, is still scored and
@@ -52,3 +55,19 @@ None.
 - The close-ups share one tint scale, which is fitted to the winner. The globes share a fixed one.
 - A pixel is counted by the place at its middle. An islet that no middle falls in is still inked.
 - A run replaces the same 13 files in its folder, one at a time, but never its own outlines.
+
+### GeoJSON and the box
+- Whether a ring ends on its first position is judged after rounding, and 180 isn't -180 there. An
+  edge that rounding brings to 180° is refused too.
+- A ring that's more than 360° wide on the flat chart holds its overlap with itself once. A hole
+  erases its polygon on the globe, even if one is written at 190 and the other at -170.
+- A polygon with no rings is passed over. In a chosen feature, these are mistakes: a missing or
+  unknown `type`, a missing `geometry`, anything but numbers in a position, and a member that's
+  needed and is given twice. Points and lines aren't checked.
+- A bare geometry has no properties, and nor has a feature whose `properties` isn't an object. A
+  null, a list or an object matches no value. A property that's given twice matches either value.
+- Each `--only` and each `--except` has to match some feature of the file, chosen or not. The values
+  or keys in that message are listed once each, in the file's order.
+- A byte order mark at the start of the file takes up no column.
+- The box's ranges are judged as written, and its width and height after rounding to a millionth of
+  a degree. From 180 to -180 it has no width.
