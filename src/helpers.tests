@@ -46,3 +46,27 @@ pub fn rings_of(first: GridRing, rest: [GridRing], turn: Int = 0) -> List<Ring> 
 pub fn survey_of(text: Str) -> Survey {
   survey.of(outlines.parse(text)) else panic("the region has no area")
 }
+
+pub data GridPolygon { outline: GridRing, holes: List<GridRing> }
+
+// Returns the rings of up to four polygons, each with up to two holes.
+pub fn polygon_rings(polygons: [GridPolygon], turn: Int = 0) -> List<Ring> {
+  var rings = List<Ring>()
+  for number, polygon in polygons.first_items(4) {
+    for at, ring in rings_of(polygon.outline, polygon.holes.first_items(2), turn) {
+      rings.push(Ring { ..ring, is_hole: at > 0, polygon: number })
+    }
+  }
+
+  rings
+}
+
+// Returns places all over the globe, none of which is on a line of the grid.
+pub fn scattered_places(count: Int, turn: Int = 0) -> List<Place> {
+  List.filled_by(count, step => {
+    place(
+      (F64(step) + 0.37) * 180.0 / F64(count) - 90.0,
+      F64(step) * 137.507764 + 0.1 + globe.degrees(turn),
+    )
+  })
+}

@@ -3,7 +3,10 @@ import ./globe { Place, full_turn, half_turn, quarter_turn }
 import ./poles
 
 // A closed line: its last corner joins its first.
-pub data Ring { is_hole: Bool = false, corners: List<Place> }
+//
+// A hole erases the outlines before it. If it's part of a polygon, it erases only that polygon's.
+// The rings of one polygon come one after another.
+pub data Ring { is_hole: Bool = false, corners: List<Place>, polygon: Size? = none }
 
 pub spec fn has_no_hole(rings: [Ring]) -> Bool {
   every ring in rings { not ring.is_hole }

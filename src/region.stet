@@ -1,16 +1,17 @@
 // Which places are in the editor's region.
 //
 // A place is within a ring if the ring is crossed an odd number of times on the way to it from the
-// north pole, or an even number if the ring holds that pole. Of the rings that a place is within,
-// the last decides: it's in the region if that one is an outline, and not if it's a hole.
+// north pole, or an even number if the ring holds that pole. It's in the region if it's within an
+// outline, and within no hole that erases that outline.
 import ./edges { Edge }
 import ./globe { Latitude, Longitude, Place, quarter_turn }
 import ./outlines { Ring, has_no_hole }
 import ./poles
 import ./span { Span }
+import ./stacks { Role, Stack }
 import ./trimming { Coast }
 
-data RingFacts { is_hole: Bool, holds_north_pole: Bool }
+data RingFacts { role: Role, holds_north_pole: Bool }
 
 pub type Region {
   rings: List<RingFacts>,
@@ -98,11 +99,12 @@ pub fn Region.new(rings: [Ring]) -> Region {
     }
   }
 
+  roles = stacks.roles_of(left.rings)
   Region {
-    rings: left.rings.map(ring => {
+    rings: List.filled_by(roles.size, at => {
       RingFacts {
-        is_hole: ring.is_hole,
-        holds_north_pole: poles.held_by(ring.corners) == quarter_turn,
+        role: roles[at],
+        holds_north_pole: poles.held_by(left.rings[at].corners) == quarter_turn,
       }
     }),
     index: edges.Index.new(edges.of(left.rings)),
@@ -111,31 +113,36 @@ pub fn Region.new(rings: [Ring]) -> Region {
   }
 }
 
-pub fn Region.contains(self, place: Place) -> Bool { @is_outline(@last_ring_around(place)) }
-
-fn Region.last_ring_around(self, place: Place) -> Size? {
+pub fn Region.contains(self, place: Place) -> Bool {
   // A place on an edge goes with what's north of it. Nothing is north of the pole, so that goes
   // with what's south.
   level = min(place.latitude, quarter_turn - 1)
 
   // These come ring by ring. A ring that holds a pole crosses every meridian, so it's among them.
   near = @index.near(place.longitude)
-  var last: Size? = none, at = 0
-  while at < near.size {
-    ring = near[at].ring
+
+  // This goes from the last ring back, and needs no Stack, which would be slow to make for each
+  // pixel.
+  var erased_from = @rings.size, end = near.size
+  while end > 0 {
+    ring = near[end - 1].ring
     var is_within = @rings[ring].holds_north_pole
-    while at < near.size and near[at].ring == ring {
-      if near[at].crossing(place.longitude) is some(latitude) and latitude > level {
+    while end > 0 and near[end - 1].ring == ring {
+      if near[end - 1].crossing(place.longitude) is some(latitude) and latitude > level {
         is_within = not is_within
       }
 
-      at += 1
+      end -= 1
     }
 
-    if is_within { last = ring }
+    if not is_within { continue }
+    match @rings[ring].role {
+      :outline => if ring < erased_from { return true }
+      :hole(first_erased) => erased_from = min(erased_from, first_erased)
+    }
   }
 
-  last
+  false
 }
 
 // Returns how many edges have to be looked at, to follow this meridian.
@@ -145,35 +152,29 @@ data Crossing { latitude: Latitude, ring: Size }
 
 // Returns the parts of a meridian that are in the region, from north to south.
 pub fn Region.runs_along(self, longitude: Longitude) -> List<Run> {
-  var crossings = List<Crossing>(), within = Set<Size>()
+  var crossings = List<Crossing>(), around_pole = List<Size>()
   for edge in @index.near(longitude) {
     latitude = edge.crossing(longitude) else continue
     crossings.push(Crossing { latitude, ring: edge.ring })
-    if @rings[edge.ring].holds_north_pole { _ = within.add(edge.ring) }
+    if @rings[edge.ring].holds_north_pole and around_pole.last() != edge.ring {
+      around_pole.push(edge.ring)
+    }
   }
 
   crossings.sort_by_int(crossing => -crossing.latitude)
 
-  var runs = List<Run>(), north: Latitude = quarter_turn, last = within.keys().max()
+  var runs = List<Run>(), north: Latitude = quarter_turn, stack = Stack {}
+  for ring in around_pole { stack.cross(ring, @rings[ring].role) }
   for crossing in crossings {
-    if crossing.latitude < north and @is_outline(last) {
+    if crossing.latitude < north and stack.is_land() {
       runs.push(Run { south: crossing.latitude, north })
     }
 
     north = crossing.latitude
-    if within.add(crossing.ring) {
-      last = max(last else 0, crossing.ring)
-    } else {
-      _ = within.swap_remove(crossing.ring)
-      if last == crossing.ring { last = within.keys().max() }
-    }
+    stack.cross(crossing.ring, @rings[crossing.ring].role)
   }
 
-  if north > -quarter_turn and @is_outline(last) { runs.push(Run { south: -quarter_turn, north }) }
+  if north > -quarter_turn and stack.is_land() { runs.push(Run { south: -quarter_turn, north }) }
 
   runs
-}
-
-fn Region.is_outline(self, ring: Size?) -> Bool {
-  ring is some(number) and not @rings[number].is_hole
 }

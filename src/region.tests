@@ -1,5 +1,5 @@
 import ./globe { degree }
-import ./helpers { GridRing, box, cap, place, region_of, rings_of }
+import ./helpers { GridPolygon, GridRing, box, cap, place, region_of, rings_of }
 
 test "a region across the date line holds what's near it, and nothing round the back" {
   region = region_of("outline\n-10 170\n-10 -170\n10 -170\n10 170")
@@ -162,6 +162,43 @@ test "trimming loses no land from the region or from its span, whatever shape th
     expect region.contains(here) == is_land
     if is_land {
       expect span.eastward(region.span.west, here.longitude) <= region.span.width
+    }
+  }
+}
+
+test "a polygon's hole erases no other polygon, whichever comes first" {
+  [country, hole, enclave] = outlines.parse(
+    box(0.0, 40.0, 0.0, 40.0) + box(10.0, 30.0, 10.0, 30.0, "hole") + box(10.0, 30.0, 10.0, 20.0)
+  ) else panic("there are three rings")
+
+  around: List<Ring> = [Ring { ..country, polygon: 0 }, Ring { ..hole, polygon: 0 }]
+  inside: List<Ring> = [Ring { ..enclave, polygon: 1 }]
+  region = Region.new(each(around + inside, inside + around))
+  expect [5.0, 15.0, 25.0, 35.0].map(longitude => region.contains(place(20.0, longitude)))
+    == [true, true, false, true]
+}
+
+test "the region is what some polygon covers, in either order, and its span loses none of it" (
+  polygons: List<GridPolygon>,
+  turn: Longitude,
+) {
+  set_time_limit(120s)
+  some_polygons = polygons.first_items(4)
+  alone = some_polygons.map(polygon => {
+    helpers.polygon_rings([polygon], turn).map(ring => Region.new([Ring { corners: ring.corners }]))
+  })
+
+  for order in [copy some_polygons, some_polygons.reversed()] {
+    region = Region.new(helpers.polygon_rings(order, turn))
+    for here in helpers.scattered_places(1000, turn) {
+      is_land =
+        alone.any(rings => rings[0].contains(here) and not rings[1..].any(it => it.contains(here)))
+      expect region.contains(here) == is_land
+      expect region.runs_along(here.longitude).any(run => run.south <= here.latitude < run.north)
+        == is_land
+      if is_land {
+        expect span.eastward(region.span.west, here.longitude) <= region.span.width
+      }
     }
   }
 }

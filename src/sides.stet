@@ -7,15 +7,7 @@ import ./globe { Latitude, Longitude, Place, quarter_turn }
 import ./outlines { Ring }
 import ./poles
 import ./span { eastward }
-
-// The numbers of the rings that a place is within, each in ascending order.
-pub data Stack { outlines: List<Size> = [], holes: List<Size> = [] }
-
-fn Stack.cross(edit self, ring: Size, is_hole: Bool) {
-  edit numbers = if is_hole { @holes } else { @outlines }
-  at = numbers.partition_point(number => number < ring)
-  if numbers.get(at) == ring { _ = numbers.remove(at) } else { numbers.insert(at, ring) }
-}
+import ./stacks { Role, Stack }
 
 // How far along an edge a point is, from its west end.
 pub data Share { part: Int, whole: Int } where 0 <= part <= whole and whole > 0
@@ -97,16 +89,16 @@ fn Path.crossing(self, other: Edge) -> Share? {
 }
 
 // A ring's corners are all between `south` and `north`.
-data RingFacts { is_hole: Bool, pole: Latitude?, south: Latitude, north: Latitude }
+data RingFacts { role: Role, pole: Latitude?, south: Latitude, north: Latitude }
 
-fn RingFacts.new(ring: Ring) -> RingFacts {
+fn RingFacts.new(ring: Ring, role: Role) -> RingFacts {
   var south: Latitude = quarter_turn, north: Latitude = -quarter_turn
   for corner in ring.corners {
     south = min(south, corner.latitude)
     north = max(north, corner.latitude)
   }
 
-  RingFacts { is_hole: ring.is_hole, pole: poles.held_by(ring.corners), south, north }
+  RingFacts { role, pole: poles.held_by(ring.corners), south, north }
 }
 
 // Returns true only if the ring holds nothing beside the edge.
@@ -125,10 +117,11 @@ pub type Layers {
 }
 
 pub fn Layers.new(rings: [Ring]) -> Layers {
-  facts = rings.map(ring => RingFacts.new(ring))
+  roles = stacks.roles_of(rings)
+  facts = List.filled_by(rings.size, at => RingFacts.new(rings[at], roles[at]))
   var at_north_pole = Stack {}
   for number, ring in facts {
-    if ring.pole == quarter_turn { at_north_pole.cross(number, ring.is_hole) }
+    if ring.pole == quarter_turn { at_north_pole.cross(number, ring.role) }
   }
 
   var all_edges = edges.of(rings)
@@ -146,7 +139,7 @@ fn Layers.follow(self, path: Path, side: Size, edit crossings: List<Crossing>) -
   for other in @index.near(meridian) {
     ring = @rings[other.ring]
     if ring.is_clear_of(path.edge) or other.crossing(meridian) is none { continue }
-    if path.starts_south_of(other) { stack.cross(other.ring, ring.is_hole) }
+    if path.starts_south_of(other) { stack.cross(other.ring, ring.role) }
     if path.crossing(other) is some(at) { crossings.push(Crossing { at, side, ring: other.ring }) }
   }
 
@@ -176,7 +169,7 @@ pub fn Layers.each_piece(self, edge: Edge, visit: fn(Share, Share, [Stack])) {
       from = crossing.at
     }
 
-    sides[crossing.side].cross(crossing.ring, @rings[crossing.ring].is_hole)
+    sides[crossing.side].cross(crossing.ring, @rings[crossing.ring].role)
   }
 
   visit(from, Share { part: 1, whole: 1 }, sides)

@@ -8,7 +8,8 @@ fn first_edge(text: Str) -> List<((Place, Place), List<List<Size>>)> {
   edge = edges.of(rings)[0]
   var pieces = List<((Place, Place), List<List<Size>>)>()
   Layers.new(rings).each_piece(edge, (from, to, sides) => {
-    pieces.push(((place_along(edge, from), place_along(edge, to)), sides.map(side => side.holes)))
+    holes = sides.map(side => side.holes.map(hole => hole.ring))
+    pieces.push(((place_along(edge, from), place_along(edge, to)), holes))
   })
 
   pieces
@@ -76,7 +77,7 @@ test "each side of each piece has the rings that hold the places beside it" (
           beside = place_beside(edge, start + (end - start) * share, hand)
           around = List.filled_by(rings.size, at => at).filter(at => alone[at].contains(beside))
           expect sides[side].outlines == around.filter(at => not rings[at].is_hole)
-          expect sides[side].holes == around.filter(at => rings[at].is_hole)
+          expect sides[side].holes.map(hole => hole.ring) == around.filter(at => rings[at].is_hole)
         }
       }
     })

@@ -2,7 +2,7 @@
 import ./edges { Edge }
 import ./globe { Place }
 import ./outlines { Ring, has_no_hole }
-import ./sides { Layers, Share, Stack }
+import ./sides { Layers, Share }
 
 // A line that begins along one ring, and may go on along others. Its last corner doesn't join its
 // first.
@@ -21,18 +21,8 @@ data Shore { ring: Size, from: Place, to: Place }
 // What's been seen of one ring, beside all the edges.
 data Trace {
   decides: Bool = false,     // that some place is land, or that some land is erased
-  is_trimmed: Bool = false,  // a later hole reaches its edge
+  is_trimmed: Bool = false,  // a hole that could erase it reaches its edge
   shores: List<Shore> = [],
-}
-
-fn is_land(stack: Stack) -> Bool {
-  stack.outlines.last() is some(outline) and (stack.holes.last() else -1) < outline
-}
-
-// Returns the last outline, or else the hole that first erased it.
-fn deciding_ring(stack: Stack) -> Size? {
-  outline = try stack.outlines.last()
-  stack.holes.get(stack.holes.partition_point(hole => hole < outline)) else outline
 }
 
 // Notes what's beside the edge that leaves `corner`.
@@ -40,13 +30,11 @@ fn trace_edge(layers: Layers, edge: Edge, corner: Place, edit traces: [Trace]) {
   var parts = List<(Share, Share)>()
   layers.each_piece(edge, (from, to, stacks) => {
     for stack in stacks {
-      if deciding_ring(stack) is some(ring) { traces[ring].decides = true }
-      if stack.holes.last() is some(hole) and hole > edge.ring {
-        traces[edge.ring].is_trimmed = true
-      }
+      stack.each_deciding_ring(ring => traces[ring].decides = true)
+      if stack.eraser_of(edge.ring) is not none { traces[edge.ring].is_trimmed = true }
     }
 
-    if not stacks.any(is_land) { return }
+    if not stacks.any(stack => stack.is_land()) { return }
     if edit parts.last() is some(part) and part.1 == from {
       part.1 = to
     } else {
@@ -128,7 +116,7 @@ pub fn remains(rings: [Ring]) -> Remains {
     }
   }
 
-  // Without an erased outline, its hole may have nothing to erase. A third look never drops more.
+  // Without an erased outline, its hole may have nothing to erase.
   if kept.size < rings.size { return remains(kept) }
 
   // Where the search starts can depend on the first corner, so the coasts keep the file's order.

@@ -49,3 +49,9 @@ test "joining keeps each shore once" (ends: List<(Spot, Spot)>) {
 
   expect found.sorted() == shores.map(it => spots(it.from, it.to)).sorted()
 }
+
+test "overlapping polygons that their own holes erase leave nothing" {
+  rings = outlines.parse((box(0.0, 9.0, 0.0, 9.0) + box(-1.0, 10.0, -1.0, 10.0, "hole")).repeat(2))
+  expect remains(List.filled_by(4, at => Ring { ..rings[at], polygon: at / 2 }))
+    == Remains { rings: [], coasts: [] }
+}
