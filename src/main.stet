@@ -3,6 +3,7 @@ import cli
 import io
 import system
 import ./atlas { Atlas }
+import ./bounds
 import ./frames { Width }
 import ./outlines
 import ./rasters { Counts }
@@ -15,13 +16,17 @@ import ./survey { Survey }
 data Options {
   outlines: cli.File,  // the region's outlines, in latitude and longitude
   favor: Favor,        // what matters more
+  within: Text?,       // erase the land outside this box
   out: cli.File?,      // the folder for the pictures, if not maps
   width: Width = 800,  // of each PPM picture, in pixels
   globe: Bool,         // show the whole globe in the PPM pictures
 }
 
 Options is cli.Cli {
-  outlines as "OUTLINES", favor as "--favor", out as "-o --out FOLDER"
+  outlines as "OUTLINES",
+  favor as "--favor",
+  within as "--within WEST,SOUTH,EAST,NORTH",
+  out as "-o --out FOLDER"
 }
 
 const sheet_name = "ranking.svg"
@@ -29,10 +34,20 @@ const sheet_name = "ranking.svg"
 // The ways that a run can fail. Each one holds the message for the user.
 type Failure = bad_input(Text) | write_failed(Text)
 
-fn read_survey(file: cli.File) -> Survey {
-  bytes = io.read(file.path()) catch e { fail Failure.bad_input(e.unquoted()) }
+fn read_survey(options: Options) -> Survey {
+  file = options.outlines
+  within = options.within.map(text => bounds.parse(text)) catch problem {
+    fail Failure.bad_input("--within: {problem.message}")
+  }
+
+  bytes = io.read(options.outlines.path()) catch e { fail Failure.bad_input(e.unquoted()) }
   rings = outlines.parse(outlines.decode(bytes)) catch mistake {
     fail Failure.bad_input("{file.text()}: line {mistake.line}: {mistake.problem.message}")
+  }
+
+  if within is some(box) {
+    return survey.of(box.trim(rings))
+      else fail Failure.bad_input("{file.text()}: no land is left within the box")
   }
 
   survey.of(rings) else fail Failure.bad_input(
@@ -56,7 +71,7 @@ fn save(folder: Path, name: Str, contents: [u8], input: cli.File) {
 }
 
 fn run(options: Options) {
-  atlas = Atlas.new(read_survey(options.outlines), options.favor)
+  atlas = Atlas.new(read_survey(options), options.favor)
   folder: Path = if options.out is some(named) { named.path() } else { "maps" }
 
   var saved = List<(Text, Counts)>()

@@ -132,7 +132,21 @@ test "an edge of a whole turn is refused with what to do, and nothing is written
       "band: line {line}: the edge from this corner to the next could span 0 or 360 degrees of "
         + "longitude, so add corners along the way, or write both longitudes alike"
     )
-    expect read_file("maps/ranking.svg") is none
-    expect Projection.all.all(it => read_file_bytes("maps/{file_name(it)}") is none)
+    expect_nothing_written()
+  })
+}
+
+fn expect_nothing_written() {
+  expect read_file("maps/ranking.svg") is none
+  expect Projection.all.all(it => read_file_bytes("maps/{file_name(it)}") is none)
+}
+
+test "a bad box is refused, and so is one that leaves no land" with scenarios {
+  with_tool(() => {
+    expect run_command("pacific --favor area --within -10,60,30,35")
+      == refusal("--within: SOUTH has to be below NORTH")
+    expect run_command("pacific --favor area --within -150,35,150,50")
+      == refusal("pacific: no land is left within the box")
+    expect_nothing_written()
   })
 }

@@ -2,7 +2,7 @@
 import ./globe { Latitude, Place, full_turn, half_turn, quarter_turn, radians }
 
 // Returns how far east the edge that leaves this corner goes.
-fn offset_after(corners: [Place], at: Int) -> Int {
+pub fn offset_after(corners: [Place], at: Int) -> Int {
   globe.offset(corners[at].longitude, corners[(at + 1) % corners.size].longitude)
 }
 
