@@ -58,7 +58,7 @@ None.
 
 ### GeoJSON and the box
 - Whether a ring ends on its first position is judged after rounding, and 180 isn't -180 there. An
-  edge that rounding brings to 180° is refused too.
+  edge's span is judged to a millionth of a degree, and so is that between its rounded ends.
 - A ring that's more than 360° wide on the flat chart holds its overlap with itself once. A hole
   erases its polygon on the globe, even if one is written at 190 and the other at -170.
 - A polygon with no rings is passed over. In a chosen feature, these are mistakes: a missing or

@@ -3,9 +3,10 @@ import cli
 import io
 import system
 import ./atlas { Atlas }
-import ./bounds
+import ./bounds { Bounds }
 import ./frames { Width }
-import ./outlines
+import ./geojson
+import ./outlines { Ring }
 import ./rasters { Counts }
 import ./report
 import ./scores { Favor }
@@ -14,7 +15,7 @@ import ./survey { Survey }
 
 // Ranks map projections by how little they stretch a region.
 data Options {
-  outlines: cli.File,  // the region's outlines, in latitude and longitude
+  outlines: cli.File,  // the region's outlines, typed or as GeoJSON
   favor: Favor,        // what matters more
   within: Text?,       // erase the land outside this box
   out: cli.File?,      // the folder for the pictures, if not maps
@@ -34,15 +35,25 @@ const sheet_name = "ranking.svg"
 // The ways that a run can fail. Each one holds the message for the user.
 type Failure = bad_input(Text) | write_failed(Text)
 
-fn read_survey(options: Options) -> Survey {
-  file = options.outlines
-  within = options.within.map(text => bounds.parse(text)) catch problem {
-    fail Failure.bad_input("--within: {problem.message}")
+fn parse_rings(name: Str, bytes: [u8]) -> List<Ring> {
+  if geojson.is_geojson(bytes) {
+    return geojson.parse(bytes) catch mistake {
+      fail Failure.bad_input(
+        "{name}: line {mistake.line}, column {mistake.column}: {mistake.problem.message}"
+      )
+    }
   }
 
-  bytes = io.read(options.outlines.path()) catch e { fail Failure.bad_input(e.unquoted()) }
-  rings = outlines.parse(outlines.decode(bytes)) catch mistake {
-    fail Failure.bad_input("{file.text()}: line {mistake.line}: {mistake.problem.message}")
+  outlines.parse(outlines.decode(bytes)) catch mistake {
+    fail Failure.bad_input("{name}: line {mistake.line}: {mistake.problem.message}")
+  }
+}
+
+fn read_survey(file: cli.File, within: Bounds?) -> Survey {
+  bytes = io.read(file.path()) catch e { fail Failure.bad_input(e.unquoted()) }
+  rings = parse_rings(file.text(), bytes)
+  if rings.is_empty() {
+    fail Failure.bad_input("{file.text()}: no polygon was found")
   }
 
   if within is some(box) {
@@ -71,7 +82,11 @@ fn save(folder: Path, name: Str, contents: [u8], input: cli.File) {
 }
 
 fn run(options: Options) {
-  atlas = Atlas.new(read_survey(options), options.favor)
+  within = options.within.map(text => bounds.parse(text)) catch problem {
+    fail Failure.bad_input("--within: {problem.message}")
+  }
+
+  atlas = Atlas.new(read_survey(options.outlines, within), options.favor)
   folder: Path = if options.out is some(named) { named.path() } else { "maps" }
 
   var saved = List<(Text, Counts)>()

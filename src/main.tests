@@ -150,3 +150,18 @@ test "a bad box is refused, and so is one that leaves no land" with scenarios {
     expect_nothing_written()
   })
 }
+
+test "a mistake in GeoJSON is refused with its line and its column" with scenarios {
+  with_tool(() => {
+    write_file(
+      "open.geojson",
+      `{"type":"Feature","properties":{"NAME":"Réunion"},"geometry":{"type":"Polygon",`
+        + `"coordinates":[[[55.2,-21.4],[55.8,-21.4],[55.8,-20.9],[55.2,-20.9]]]}}`,
+    )
+    expect run_command("open.geojson --favor shape")
+      == refusal("open.geojson: line 1, column 95: a ring has to end on its first position")
+    write_file("city", `{"type":"Point","coordinates":[2.35,48.86]}`)
+    expect run_command("city --favor shape") == refusal("city: no polygon was found")
+    expect_nothing_written()
+  })
+}
