@@ -1,6 +1,7 @@
 // Reads the land in a GeoJSON file. README.md says which parts of the format count.
 import json
 import scan
+import ./choices { Choice, Property }
 import ./flat { Position }
 import ./globe { full_turn, half_turn, quarter_turn }
 import ./json_paths
@@ -160,16 +161,50 @@ fn add_feature(feature: Value, edit rings: List<Ring>) {
   add_geometry(feature.member("geometry") else fail feature.fault(:no_geometry), edit rings)
 }
 
-fn land_of(root: Value) -> List<Ring> {
-  var rings = List<Ring>()
-  match root.kind() {
-    some("FeatureCollection") => for feature in root.items_of("features", :no_features) {
-      add_feature(feature, edit rings)
+// A number is kept as the file writes it.
+fn text_of(value: json.Node) -> Text? {
+  match value.value() {
+    :text(text) | :number(text) => text
+    :bool(is_true) => "{is_true}"
+    :missing | :null | :list(_) | :object(_) | :raw => none
+  }
+}
+
+// This never fails, since a feature that isn't chosen has no say.
+fn properties_of(feature: Value) -> List<Property> {
+  var properties = List<Property>()
+  for member in feature.node.as_object() else json.no_members {
+    if member.name != "properties" { continue }
+    for property in member.value.as_object() else json.no_members {
+      properties.push(Property { key: property.name, value: text_of(property.value) })
     }
-    some("Feature") => add_feature(root, edit rings)
-    else => add_geometry(root, edit rings)
   }
 
+  properties
+}
+
+fn land_of_features(features: [Value], choice: Choice) -> List<Ring> {
+  properties = features.map(feature => properties_of(feature))
+  choice.check(properties)
+
+  var rings = List<Ring>()
+  for at, feature in features {
+    if choice.takes(properties[at]) { add_feature(feature, edit rings) }
+  }
+
+  rings
+}
+
+fn land_of(root: Value, choice: Choice) -> List<Ring> {
+  kind = root.kind()
+  if kind == "Feature" { return land_of_features([root], choice) }
+  if kind == "FeatureCollection" {
+    return land_of_features(root.items_of("features", :no_features), choice)
+  }
+
+  choice.check([])
+  var rings = List<Ring>()
+  add_geometry(root, edit rings)
   rings
 }
 
@@ -195,7 +230,7 @@ fn decode(bytes: [u8]) -> Str {
 // A feature that isn't chosen may have any JSON in it.
 const any_json = json.Options { allow_duplicates: true, keep_deeper_raw: true, max_depth: 10_000 }
 
-pub fn parse(bytes: [u8]) -> List<Ring> {
+pub fn parse(bytes: [u8], choice: Choice = Choice {}) -> List<Ring> {
   text = decode(bytes.strip_prefix(byte_order_mark) else bytes)
   body = body_of(text)
   start = text.size - body.size
@@ -206,7 +241,7 @@ pub fn parse(bytes: [u8]) -> List<Ring> {
     fail mistake_after(text.first_bytes(at), if at == text.size { :cut_short } else { :not_json })
   }
 
-  land_of(Value { node: document.root(), path: [] }) catch Fault(fault) {
+  land_of(Value { node: document.root(), path: [] }, choice) catch Fault(fault) {
     fail mistake_after(text[..start + json_paths.offset_of(body, fault.path)], fault.problem)
   }
 }

@@ -130,3 +130,54 @@ test "the whole file has to be JSON, in UTF-8" {
     problem: :not_utf8,
   }
 }
+
+fn only(key: Str, value: Str) -> Choice { Choice { only: [(key, value)] } }
+
+test "text matches exactly, and a number or a boolean as it's written" {
+  text = feature(
+    polygon(triangle),
+    `{"NAME":"R\u00e9union","A":250,"B":2.50e2,"C":true,"D":null,"E":[1],"F":"","A":"7"}`,
+  )
+  for (key, value) in [
+    ("NAME", "Réunion"),
+    ("A", "250"),
+    ("A", "7"),
+    ("B", "2.50e2"),
+    ("C", "true"),
+    ("F", ""),
+  ] {
+    expect parse(text, only(key, value)) == [triangle_ring(0)]
+  }
+
+  for (key, value) in [
+    ("NAME", "réunion"),
+    ("A", "250.0"),
+    ("B", "250"),
+    ("C", "1"),
+    ("D", "null"),
+    ("E", "[1]"),
+    ("type", "Feature"),
+  ] {
+    expect parse(text, only(key, value)) fails choices.Unmatched { .. }
+  }
+}
+
+test "a bare geometry has no properties to choose it by" {
+  text = `{"type":"Polygon","properties":{"A":1},"coordinates":[]}`
+  expect parse(text, only("A", "1")) fails choices.Unmatched {
+    message: "--only A=1 matches no feature: the file has no properties",
+  }
+}
+
+test "a feature that isn't chosen has no say, whatever JSON it holds" (
+  before: List<json.Sample>,
+  after: json.Sample,
+) {
+  wanted = feature(polygon(triangle), `{"wanted one":true}`)
+  others = before.map(it => feature(it.tree().json(), after.tree().json())) + [
+    feature(polygon("[[170,0],[-170,0],[0,99]],{triangle}"), `{"a":1,"a":2}`),
+    `{"geometry":1,"geometry":2,"properties":[]}`,
+  ]
+  expect parse(collection(others + [wanted, after.tree().json()]), only("wanted one", "true"))
+    == [triangle_ring(0)]
+}

@@ -4,6 +4,7 @@ import io
 import system
 import ./atlas { Atlas }
 import ./bounds { Bounds }
+import ./choices { Choice }
 import ./frames { Width }
 import ./geojson
 import ./outlines { Ring }
@@ -15,17 +16,21 @@ import ./survey { Survey }
 
 // Ranks map projections by how little they stretch a region.
 data Options {
-  outlines: cli.File,  // the region's outlines, typed or as GeoJSON
-  favor: Favor,        // what matters more
-  within: Text?,       // erase the land outside this box
-  out: cli.File?,      // the folder for the pictures, if not maps
-  width: Width = 800,  // of each PPM picture, in pixels
-  globe: Bool,         // show the whole globe in the PPM pictures
+  outlines: cli.File,          // the region's outlines, typed or as GeoJSON
+  favor: Favor,                // what matters more
+  only: List<(Text, Text)>,    // take the GeoJSON features with this property
+  except: List<(Text, Text)>,  // leave out those with this one
+  within: Text?,               // erase the land outside this box
+  out: cli.File?,              // the folder for the pictures, if not maps
+  width: Width = 800,          // of each PPM picture, in pixels
+  globe: Bool,                 // show the whole globe in the PPM pictures
 }
 
 Options is cli.Cli {
   outlines as "OUTLINES",
   favor as "--favor",
+  only as "--only KEY=VALUE",
+  except as "--except KEY=VALUE",
   within as "--within WEST,SOUTH,EAST,NORTH",
   out as "-o --out FOLDER"
 }
@@ -35,13 +40,18 @@ const sheet_name = "ranking.svg"
 // The ways that a run can fail. Each one holds the message for the user.
 type Failure = bad_input(Text) | write_failed(Text)
 
-fn parse_rings(name: Str, bytes: [u8]) -> List<Ring> {
+fn parse_rings(name: Str, bytes: [u8], choice: Choice) -> List<Ring> {
   if geojson.is_geojson(bytes) {
-    return geojson.parse(bytes) catch mistake {
-      fail Failure.bad_input(
-        "{name}: line {mistake.line}, column {mistake.column}: {mistake.problem.message}"
-      )
+    return geojson.parse(bytes, choice) catch e {
+      fail Failure.bad_input(match e {
+        geojson.Mistake(it) => "{name}: line {it.line}, column {it.column}: {it.problem.message}"
+        choices.Unmatched(it) => "{name}: {it.message}"
+      })
     }
+  }
+
+  if not choice.is_empty() {
+    fail Failure.bad_input("{name}: --only and --except need GeoJSON, and these outlines are typed")
   }
 
   outlines.parse(outlines.decode(bytes)) catch mistake {
@@ -49,11 +59,17 @@ fn parse_rings(name: Str, bytes: [u8]) -> List<Ring> {
   }
 }
 
-fn read_survey(file: cli.File, within: Bounds?) -> Survey {
+fn read_survey(file: cli.File, choice: Choice, within: Bounds?) -> Survey {
   bytes = io.read(file.path()) catch e { fail Failure.bad_input(e.unquoted()) }
-  rings = parse_rings(file.text(), bytes)
+  rings = parse_rings(file.text(), bytes, choice)
   if rings.is_empty() {
-    fail Failure.bad_input("{file.text()}: no polygon was found")
+    reason = if choice.is_empty() {
+      "the file has no polygon"
+    } else {
+      "no chosen feature has a polygon"
+    }
+
+    fail Failure.bad_input("{file.text()}: there's no land, since {reason}")
   }
 
   if within is some(box) {
@@ -86,7 +102,8 @@ fn run(options: Options) {
     fail Failure.bad_input("--within: {problem.message}")
   }
 
-  atlas = Atlas.new(read_survey(options.outlines, within), options.favor)
+  choice = Choice { only: options.only, except: options.except }
+  atlas = Atlas.new(read_survey(options.outlines, choice, within), options.favor)
   folder: Path = if options.out is some(named) { named.path() } else { "maps" }
 
   var saved = List<(Text, Counts)>()

@@ -161,7 +161,23 @@ test "a mistake in GeoJSON is refused with its line and its column" with scenari
     expect run_command("open.geojson --favor shape")
       == refusal("open.geojson: line 1, column 95: a ring has to end on its first position")
     write_file("city", `{"type":"Point","coordinates":[2.35,48.86]}`)
-    expect run_command("city --favor shape") == refusal("city: no polygon was found")
+    expect run_command("city --favor shape")
+      == refusal("city: there's no land, since the file has no polygon")
+    expect_nothing_written()
+  })
+}
+
+test "a choice is refused if it matches nothing or leaves no land, and for typed outlines"
+    with scenarios {
+  with_tool(() => {
+    write_file("sum", `{"type":"Feature","properties":{"SUM":"1+1=2"},"geometry":null}`)
+    expect run_command("sum --favor area --only SUM=1+1=2")
+      == refusal("sum: there's no land, since no chosen feature has a polygon")
+    expect run_command("sum --favor area --only SUM=1+1=2 --except SUM=2")
+      == refusal(`sum: --except SUM=2 matches no feature: the values of SUM are "1+1=2"`)
+    expect run_command("sum --favor area --only SUM").exit_code == 2
+    expect run_command("pacific --favor area {each("--only", "--except")} NAME=Fiji")
+      == refusal("pacific: --only and --except need GeoJSON, and these outlines are typed")
     expect_nothing_written()
   })
 }
