@@ -13,7 +13,15 @@ fn matches(pair: (Text, Text), properties: [Property]) -> Bool {
   properties.any(property => property.key == pair.0 and property.value == pair.1)
 }
 
+spec fn has_pair(properties: [Property], pair: (Text, Text)) -> Bool {
+  any property in properties { property.key == pair.0 and property.value == some(pair.1) }
+}
+
 pub fn Choice.takes(self, properties: [Property]) -> Bool {
+  claim result
+    == ((@only.size == 0 or any pair in @only { has_pair(properties, pair) })
+      and every pair in @except { not has_pair(properties, pair) })
+
   (@only.is_empty() or @only.any(pair => matches(pair, properties)))
     and not @except.any(pair => matches(pair, properties))
 }
@@ -45,6 +53,14 @@ fn hint(key: Str, features: [List<Property>]) -> Text {
 
 // Fails if any part of the choice matches no feature, since a typo would silently drop a country.
 pub fn Choice.check(self, features: [List<Property>]) {
+  claim succeeds
+    == (every pair in @only {
+      any properties in features { has_pair(properties, pair) }
+    }
+      and every pair in @except {
+        any properties in features { has_pair(properties, pair) }
+      })
+
   for pair in @only { check_pair("--only", pair, features) }
   for pair in @except { check_pair("--except", pair, features) }
 }

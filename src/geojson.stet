@@ -110,8 +110,19 @@ fn is_long_edge(nodes: [json.Node], positions: [Position], at: Size) -> Bool {
   apart >= half_turn or globe.from_degrees(written[1] - written[0]).abs() >= half_turn
 }
 
+spec fn has_one_way(from: Position, to: Position) -> Bool {
+  (to.longitude - from.longitude).abs() < half_turn
+    or (from.latitude == to.latitude and from.latitude.abs() == quarter_turn)
+}
+
 // Returns the ring's positions, without the last, which repeats the first.
 fn read_ring(ring: Value) -> List<Position> {
+  // No edge that could be read two ways gets through, even the one that closes the ring.
+  claim if succeeds {
+    result.size >= 3
+      and every at, from in result { has_one_way(from, result[(at + 1) % result.size]) }
+  }
+
   nodes = (ring.node.as_list() else fail ring.fault(:not_a_ring)).list()
   var positions = List<Position>()
   for index, node in nodes {
@@ -184,6 +195,9 @@ fn properties_of(feature: Value) -> List<Property> {
 }
 
 fn land_of_features(features: [Value], choice: Choice) -> List<Ring> {
+  // Only a chosen feature is read, so no other can add land, erase it or be refused.
+  claim before add_feature(feature, _) { choice.takes(properties_of(feature)) }
+
   properties = features.map(feature => properties_of(feature))
   choice.check(properties)
 

@@ -22,22 +22,43 @@ pub data Hole { ring: Size, first_erased: Size }
 // The rings that a place is within, each list in ascending order of their numbers.
 pub data Stack { outlines: List<Size> = [], holes: List<Hole> = [] }
 
+spec fn is_in_order(stack: Stack) -> Bool {
+  stack.outlines.is_sorted() and every later in 0..stack.holes.size {
+    every earlier in 0..later { stack.holes[earlier].ring < stack.holes[later].ring }
+  }
+}
+
 // Goes into the ring, or out of it.
 pub fn Stack.cross(edit self, ring: Size, role: Role) {
+  claim if is_in_order(old self) { is_in_order(self) }
+
   match role {
     :outline => {
       at = @outlines.partition_point(number => number < ring)
       if @outlines.get(at) == ring { _ = @outlines.remove(at) } else { @outlines.insert(at, ring) }
     }
     :hole(first_erased) => {
-      (at, hole) = (@holes.partition_point(it => it.ring < ring), Hole { ring, first_erased })
-      if @holes.get(at) == hole { _ = @holes.remove(at) } else { @holes.insert(at, hole) }
+      at = @holes.partition_point(hole => hole.ring < ring)
+      if @holes.get(at)?.ring == ring {
+        _ = @holes.remove(at)
+      } else {
+        @holes.insert(at, Hole { ring, first_erased })
+      }
     }
   }
 }
 
+spec fn erases(hole: Hole, outline: Size) -> Bool { hole.first_erased <= outline < hole.ring }
+
 // Returns the first of the holes that erases this outline.
 pub fn Stack.eraser_of(self, outline: Size) -> Hole? {
+  claim if is_in_order(self) {
+    match result {
+      some(hole) => @holes.has(hole) and erases(hole, outline)
+      none => every hole in @holes { not erases(hole, outline) }
+    }
+  }
+
   later = @holes[@holes.partition_point(hole => hole.ring <= outline)..]
   later.first_where(hole => hole.first_erased <= outline)
 }
@@ -52,7 +73,15 @@ fn Stack.last_unerased(self) -> Size? {
   none
 }
 
-pub fn Stack.is_land(self) -> Bool { @last_unerased() is not none }
+pub fn Stack.is_land(self) -> Bool {
+  claim if is_in_order(self) {
+    result == any outline in @outlines {
+      every hole in @holes { not erases(hole, outline) }
+    }
+  }
+
+  @last_unerased() is not none
+}
 
 // Visits enough of the rings to settle whether the place is land, whichever others are left out.
 pub fn Stack.each_deciding_ring(self, visit: fn(Size)) {
