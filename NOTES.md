@@ -49,8 +49,9 @@ None.
   that really scores 0.006%.
 - A hole whose corner is only nearly on a slanting edge may leave a sliver, which counts. If all the
   land is about a millionth of a degree thin, it may be refused as having no area.
-- A spike or a bridge with no width counts as part of its outline, unless a later hole reaches that
-  outline's edge anywhere. Then only the outline's land counts.
+- A spike or a bridge with no width counts as part of its outline, unless a later hole that erases
+  some land reaches that outline's edge anywhere, or the outline leaves the box. Then only the
+  outline's land counts.
 - Scores that agree to a billionth are a tie, which goes to azimuthal maps, then cones, then the rest.
 - The close-ups share one tint scale, which is fitted to the winner. The globes share a fixed one.
 - A pixel is counted by the place at its middle. An islet that no middle falls in is still inked.

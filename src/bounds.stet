@@ -82,6 +82,7 @@ fn hole(west: Longitude, east: Longitude, south: Latitude, north: Latitude) -> R
   ]
   Ring {
     is_hole: true,
+    is_outside_box: true,
     corners: corners.map(((latitude, longitude)) => Place { latitude, longitude }),
   }
 }

@@ -43,6 +43,14 @@ test "a box keeps land that has no corner in it, and a pole only if it reaches i
   }
 }
 
+test "a spike with no width has no say outside the box, though the box erases no land" {
+  tip = each("0 170", "80 10", "80 170")
+  rings = outlines.parse("outline\n0 0\n0 10\n{tip}\n0 10\n10 10\n10 0")
+  found = Region.new(parse("-5,-5,50,50").trim(rings))
+  expect found.span == Span { west: 0, width: 10 * degree }
+  expect found.coasts.all(coast => coast.corners.all(corner => corner.latitude <= 10 * degree))
+}
+
 type Row = Int where -12 <= it <= 12
 type Column = Int where -15 <= it <= 15
 data GridBounds { west: Column, east: Column, rows: (Row, Row) }

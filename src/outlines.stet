@@ -6,7 +6,12 @@ import ./poles
 //
 // A hole erases the outlines before it. If it's part of a polygon, it erases only that polygon's.
 // The rings of one polygon come one after another.
-pub data Ring { is_hole: Bool = false, corners: List<Place>, polygon: Size? = none }
+pub data Ring {
+  is_hole: Bool = false,
+  corners: List<Place>,
+  polygon: Size? = none,
+  is_outside_box: Bool = false,  // it's one of the holes that --within adds, which come last
+}
 
 pub spec fn has_no_hole(rings: [Ring]) -> Bool {
   every ring in rings { not ring.is_hole }

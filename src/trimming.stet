@@ -3,6 +3,7 @@ import ./edges { Edge }
 import ./globe { Place }
 import ./outlines { Ring, has_no_hole }
 import ./sides { Layers, Share }
+import ./stacks
 
 // A line that begins along one ring, and may go on along others. Its last corner doesn't join its
 // first.
@@ -25,13 +26,26 @@ data Trace {
   shores: List<Shore> = [],
 }
 
+fn hole_outside_box(stack: stacks.Stack, rings: [Ring]) -> Size? {
+  number = (try stack.holes.last()).ring
+  if rings[number].is_outside_box { number } else { none }
+}
+
 // Notes what's beside the edge that leaves `corner`.
-fn trace_edge(layers: Layers, edge: Edge, corner: Place, edit traces: [Trace]) {
+fn trace_edge(rings: [Ring], layers: Layers, edge: Edge, corner: Place, edit traces: [Trace]) {
   var parts = List<(Share, Share)>()
   layers.each_piece(edge, (from, to, stacks) => {
     for stack in stacks {
       stack.each_deciding_ring(ring => traces[ring].decides = true)
       if stack.eraser_of(edge.ring) is not none { traces[edge.ring].is_trimmed = true }
+    }
+
+    // The box cuts off a spike that leaves it, even if there's no land to erase.
+    if not rings[edge.ring].is_hole
+        and stacks.all(stack => hole_outside_box(stack, rings) is not none) {
+      for stack in stacks {
+        if hole_outside_box(stack, rings) is some(hole) { traces[hole].decides = true }
+      }
     }
 
     if not stacks.any(stack => stack.is_land()) { return }
@@ -60,7 +74,7 @@ fn traces_of(rings: [Ring]) -> List<Trace> {
   for number, ring in rings {
     for at, corner in ring.corners {
       edge = Edge.between(corner, ring.corners[(at + 1) % ring.corners.size], number)
-      trace_edge(layers, edge, corner, edit traces)
+      trace_edge(rings, layers, edge, corner, edit traces)
     }
   }
 
