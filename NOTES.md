@@ -21,10 +21,11 @@ None.
 - The globe is a sphere of radius 6,371 km, and corners are rounded to a millionth of a degree.
 - A longitude may be from -360 to 360. One comma may separate a corner's numbers, and any other is
   a mistake.
-- A typed corner at a pole keeps its longitude, so a wedge whose sides are meridians has two corners there.
-  It needs none between them however wide it is, unless it's exactly 180° or has most of the globe.
-- A ring that crosses itself holds what it goes round an odd number of times. A typed one that halves
-  the globe exactly holds the north pole, unless it's closed through the south one.
+- A typed corner at a pole keeps its longitude, so a wedge whose sides are meridians has two corners
+  there. It needs none between them however wide it is, unless it's exactly 180° or has most of the
+  globe.
+- A ring that crosses itself holds what it goes round an odd number of times. A typed one that
+  halves the globe exactly holds the north pole, unless it's closed through the south one.
 - A typed edge of exactly 180° of longitude is refused. So are outlines that together enclose no
   area, which is the one mistake in a file that has no line.
 - Whether an edge is a whole turn, and whether it ends at a pole, are judged to a millionth of a
@@ -52,7 +53,8 @@ None.
 - A spike or a bridge with no width counts as part of its outline, unless a later hole that erases
   some land reaches that outline's edge anywhere, or the outline leaves the box. Then only the
   outline's land counts.
-- Scores that agree to a billionth are a tie, which goes to azimuthal maps, then cones, then the rest.
+- Scores that agree to a billionth are a tie, which goes to azimuthal maps, then cones, then the
+  rest.
 - The close-ups share one tint scale, which is fitted to the winner. The globes share a fixed one.
 - A pixel is counted by the place at its middle. An islet that no middle falls in is still inked.
 - A run replaces the same 13 files in its folder, one at a time, but never its own outlines.
@@ -61,7 +63,8 @@ None.
 - Whether a ring ends on its first position is judged after rounding, and 180 isn't -180 there. An
   edge's span is judged to a millionth of a degree, and so is that between its rounded ends.
 - A ring that's more than 360° wide on the flat chart holds its overlap with itself once. A hole
-  erases its polygon on the globe, even if one is written at 190 and the other at -170.
+  erases its polygon on the globe, even if one is written at 190 and the other at -170. A ring that
+  overlaps itself so is cut in two along a meridian, which may leave a bridge with no width there.
 - A polygon with no rings is passed over. In a chosen feature, these are mistakes: a missing or
   unknown `type`, a missing `geometry`, anything but numbers in a position, and a member that's
   needed and is given twice. Points and lines aren't checked.
@@ -69,6 +72,7 @@ None.
   null, a list or an object matches no value. A property that's given twice matches either value.
 - Each `--only` and each `--except` has to match some feature of the file, chosen or not. The values
   or keys in that message are listed once each, in the file's order.
+- A choice or a box that leaves no land is refused with no line.
 - A byte order mark at the start of the file takes up no column.
 - The box's ranges are judged as written, and its width and height after rounding to a millionth of
   a degree. From 180 to -180 it has no width.

@@ -7,6 +7,7 @@ and draws each as a checkered map, tinted by how much it stretches.
     stet build
     tmp/main examples/russia.txt --favor area
     tmp/main examples/fiji.txt --favor shape --globe --width 1200 -o maps/fiji
+    tmp/main world.geojson --only NAME=France --within -10,35,30,60 --favor area
 
 The first of those prints a ranking that begins:
 
@@ -22,7 +23,7 @@ the PPMs show the whole globe. The exit code is 2 for bad input, and 3 if output
 longer than wide a small circle is typically drawn. Each is a root mean square of logarithms,
 weighted by true area on the globe. **Score** blends their squares, nine to one. Lower is fairer.
 
-## Outlines
+## Typed outlines
 A line that says `outline` or `hole` begins a ring, and may name it. Each line after that is a
 corner: a latitude and then a longitude in degrees, with south and west negative.
 
@@ -45,23 +46,50 @@ meridian, when it holds that pole. Where rings overlap, the later one decides.
 A hole can trim an outline, and may stick out beyond it. Only the land that remains, however thin,
 decides whether a map cuts the region, whether it can show it, and where it's centered.
 
-An edge between two numbers for one meridian, such as 180 and -180 or 0 and 360, could have no length
-or go the whole way round, so it's refused. Add corners along the way, or write both longitudes alike.
-If either end is at a pole, it's accepted and spans no longitude.
+An edge between two numbers for one meridian, such as 180 and -180 or 0 and 360, could have no
+length or go the whole way round, so it's refused. Add corners along the way, or write both
+longitudes alike. If either end is at a pole, it's accepted and spans no longitude.
+
+## GeoJSON
+A file that begins with `{`, after any white space or byte order mark, is read as GeoJSON: a
+FeatureCollection, a Feature or a bare geometry. Polygons and MultiPolygons are land, also within a
+GeometryCollection. Points, lines, null geometries and unknown members are passed over.
+
+A position is a longitude from -360 to 360 and then a latitude, both rounded to a millionth of a
+degree. A ring has four positions or more, ends on its first, and holds what it encloses on a flat
+chart of longitude and latitude, even the whole globe. A polygon's first ring is its outline and the
+rest are its holes, whichever way they wind. A hole erases only its own polygon, and overlaps count
+once. A mistake is reported with its line and column.
+
+**An edge whose longitudes are 180 or more apart is refused,** unless both ends are at one pole. The
+standard takes an edge from 170 to -170 the long way round, but many files mean the short way. For
+the long way, add positions along it. For the short way, write 190 for -170, or split the polygon at
+the date line. The file has to be under 1 GiB, with GeometryCollections nested under 4,900 deep.
+
+`--only KEY=VALUE` takes the features with that property, and `--except KEY=VALUE` leaves them out.
+Each may be repeated. A feature is chosen if it matches any `--only`, or there's none, and matches
+no `--except`. Text matches exactly, and a number or a boolean as the file writes it. One that
+matches no feature is refused, with a list of what it might have been. The whole file has to be
+JSON, but only the chosen features have their geometry checked.
+
+## Trimming to a box
+`--within WEST,SOUTH,EAST,NORTH` erases all land outside that box, as a hole would, in either kind
+of file. The box runs east from WEST to EAST, so `170,-25,-170,-10` crosses the date line, and -180
+to 180 keeps every longitude.
 
 ## What's proved, and what's tested
 Proved, for calls that return:
-- Each pixel is counted exactly once, as inside, outside or off the globe, and a picture's counts add
-  up to its pixels and are its own map's. A pixel is off the globe just when the projection finds no
-  place for it, and inside just when the region holds that place. Finding the place, and whether the
-  region holds it, are only tested.
+- Each pixel is counted exactly once, as inside, outside or off the globe, and a picture's counts
+  add up to its pixels and are its own map's. A pixel is off the globe just when the projection
+  finds no place for it, and inside just when the region holds that place. Finding the place, and
+  whether the region holds it, are only tested.
 - An edge joins its corners the short way round, and where it crosses a meridian doesn't depend on
   where the date line is.
-- In a file with no hole, if a map that's cut open along a meridian is ranked as whole, no edge of
+- With no hole and no box, if a map that's cut open along a meridian is ranked as whole, no edge of
   your outlines runs off one side of it and back in at the other. The proof goes from the rings that
   were read to each corner's longitude from the map's center. That the formulas then draw no tear is
   only tested, as is which projections have such a cut, and whether a region is whole on the others.
-- In a file with holes, the same holds for the coasts that were found for the land that remains.
+- With holes or a box, the same holds for the coasts that were found for the land that remains.
   Finding them is only tested.
 - The ranking has each projection once, with the verdict for the center that it names. It puts whole
   maps above cut ones, those above maps that can't show the region, and lower scores first.
@@ -70,17 +98,29 @@ Proved, for calls that return:
 - The search tries at most 30,000 centers for each projection.
 - The pick is ranked as whole unless the region's span of longitude goes right round the globe. That
   the span is no wider than it has to be is only tested.
-- Every ring that's accepted has three corners or more, and no edge of exactly 180° of longitude.
+- Every typed ring that's accepted has three corners or more, and no edge of exactly 180° of
+  longitude. Every GeoJSON ring has three or more, and once they're rounded, no edge of 180° or more
+  except along a pole.
+- A feature is chosen just when the rule above says so, and a choice is refused just when a part of
+  it matches no feature. No other feature's geometry is read. Reading the properties is only tested,
+  as is that every chosen feature's land is kept.
+- Where areas and coasts are worked out, a place is land just when one of the outlines around it is
+  erased by none of the holes around it. Finding those rings, and which outlines each hole may
+  erase, are only tested. So is that the pixels agree.
 
 Only tested:
 - The projections and their stretching, against textbook examples, round trips and measurements.
-- Which places a region holds, how a ring is closed at a pole, and whether a map can show the region.
+- Which places a region holds, how a ring is closed at a pole, and whether a map can show the
+  region.
 - What remains once holes have erased land: against plain models, against the same land drawn
   directly, and on slivers down to a millionth of a degree. An outline and the hole that erases it
   change nothing, and trimmed land has the direct drawing's remarks, with scores within 1%.
-- The weighting by true area, against exact areas, including 10,000 islets and a comb of 5,000 capes.
-  Where very many corners share their meridians with many edges, the area is an estimate, which
-  is within 10% on the rows of thin islands tested.
+- That a region from GeoJSON is the land that some chosen polygon covers within the box, in any
+  order. Rings on the flat chart, polygons with holes, and boxes are each compared with a plain
+  model. A world of half a million corners gives the same printout and files as it does typed.
+- The weighting by true area, against exact areas, including 10,000 islets and a comb of 5,000
+  capes. Where very many corners share their meridians with many edges, the area is an estimate,
+  which is within 10% on the rows of thin islands tested.
 - The scores, which come from a few thousand samples. They're within 0.1% of exact or far finer
   integrals on the regions tested, which include cones, cylinders, Bonne and Mollweide up to a pole.
   Stretching within an island that's under a 500th of the region's extent may be missed.
@@ -89,9 +129,10 @@ Only tested:
   zooms and for both choices of `--favor`. The model shares the projections, frames and palette.
 - That each file, printed row and card on the sheet belongs to the map that it names.
 - The numbers that are read from the outlines, which edges are refused as a whole turn, and the line
-  that's given for a mistake.
+  and column that are given for a mistake.
 
 The program isn't proved never to panic. Indexes and whole-number arithmetic that the compiler
 couldn't prove safe are checked at run time.
 
-A coast of a million corners takes about 15 seconds. `--width 8000` takes 90 seconds and 2 GB.
+A coast of a million corners takes about 15 seconds. A world of half a million takes about 10, typed
+or as GeoJSON. `--width 8000` takes 90 seconds and 2 GB.
