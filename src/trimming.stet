@@ -3,7 +3,7 @@ import ./edges { Edge }
 import ./globe { Place }
 import ./outlines { Ring, has_no_hole }
 import ./sides { Layers, Share }
-import ./stacks
+import ./stacks { Stack }
 
 // A line that begins along one ring, and may go on along others. Its last corner doesn't join its
 // first.
@@ -26,7 +26,7 @@ data Trace {
   shores: List<Shore> = [],
 }
 
-fn hole_outside_box(stack: stacks.Stack, rings: [Ring]) -> Size? {
+fn hole_outside_box(stack: Stack, rings: [Ring]) -> Size? {
   number = (try stack.holes.last()).ring
   if rings[number].is_outside_box { number } else { none }
 }
