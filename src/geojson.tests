@@ -173,11 +173,13 @@ test "a feature that isn't chosen has no say, whatever JSON it holds" (
   before: List<json.Sample>,
   after: json.Sample,
 ) {
-  wanted = feature(polygon(triangle), `{"wanted one":true}`)
+  // This is longer than any text within `after`, so no other feature can match it.
+  name = "not {after.tree().json()}"
+  wanted = feature(polygon(triangle), `{"NAME":` + json.quote(name) + "}")
   others = before.map(it => feature(it.tree().json(), after.tree().json())) + [
     feature(polygon("[[170,0],[-170,0],[0,99]],{triangle}"), `{"a":1,"a":2}`),
     `{"geometry":1,"geometry":2,"properties":[]}`,
   ]
-  expect parse(collection(others + [wanted, after.tree().json()]), only("wanted one", "true"))
+  expect parse(collection(others + [wanted, after.tree().json()]), only("NAME", name))
     == [triangle_ring(0)]
 }
