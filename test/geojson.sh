@@ -129,8 +129,8 @@ The region is about 124,000 km², where shape matters more.
  7  Bonne                           0.0199%         0%    0.0210%  17.81°S 179.17°E
  8  Orthographic                    0.0333%    0.0200%    0.0344%  17.75°S 179.20°E
  9  Mercator                         0.252%     0.800%         0%  17.71°S 179.50°E
-10  Equirectangular                  0.399%     0.399%     0.399%  17.73°S 179.19°E
-11  Cylindrical equal-area           0.759%         0%     0.800%  17.73°S 179.19°E
+10  Equirectangular                  0.399%     0.399%     0.399%  17.73°S 179.50°E
+11  Cylindrical equal-area           0.759%         0%     0.800%  17.73°S 179.50°E
 12  Mollweide                         17.8%         0%      18.9%  17.71°S 179.18°E
 
     Picture                          Inside    Outside  Off globe

@@ -19,10 +19,10 @@ diff - out <<'END'
 The region is about 67,900,000 km², where area matters more.
 
  #  Projection                        Score       Area      Shape  Center
- 1  Azimuthal equidistant             5.41%      3.15%      14.8%  90.00°N 2.07°E
- 2  Lambert azimuthal equal-area      6.84%         0%      23.3%  90.00°N 2.07°E
- 3  Stereographic                     9.35%      9.88%         0%  90.00°N 2.07°E
- 4  Orthographic                      21.1%      13.0%      61.7%  90.00°N 2.07°E
+ 1  Azimuthal equidistant             5.41%      3.15%      14.8%  90.00°N 0.00°E
+ 2  Lambert azimuthal equal-area      6.84%         0%      23.3%  90.00°N 0.00°E
+ 3  Stereographic                     9.35%      9.88%         0%  90.00°N 0.00°E
+ 4  Orthographic                      21.1%      13.0%      61.7%  90.00°N 0.00°E
  5  Transverse Mercator               39.1%      41.6%         0%  90.00°N 2.07°E
  6  Albers equal-area conic          0.288%         0%     0.915%  40.31°N 0.00°E, parallels 34.57°N 46.05°N (cuts the region)
  7  Lambert conformal conic          0.867%     0.915%         0%  39.98°N 0.00°E, parallels 34.24°N 45.72°N (cuts the region)
@@ -46,7 +46,7 @@ The region is about 67,900,000 km², where area matters more.
     mercator.ppm                         72      1,008        120
     mollweide.ppm                        66        517        617
 
-Fairest: Azimuthal equidistant, at 90.00°N 2.07°E.
+Fairest: Azimuthal equidistant, at 90.00°N 0.00°E.
 Albers equal-area conic stretches less, but cuts the region open.
 All the maps are side by side in ranking.svg.
 END
