@@ -71,6 +71,18 @@ pub fn Chart.new(projection: Projection, center: Place, spread: Spread = 0) -> C
   Chart { projection, center, spread, formulas }
 }
 
+// Returns whether each place would be stretched just the same if the center were on any other
+// meridian, which would only turn or slide the map.
+pub fn Chart.is_alike_on_every_meridian(self) -> Bool {
+  match @projection {
+    :albers | :conformal_conic | :mercator | :cylindrical_equal_area | :equirectangular => true
+    :azimuthal_equal_area | :stereographic | :azimuthal_equidistant | :orthographic => {
+      @center.latitude.abs() == quarter_turn
+    }
+    :bonne | :transverse_mercator | :mollweide => false
+  }
+}
+
 // The formulas only see longitudes from the center, so they can't tell where the date line is.
 fn Chart.angles_of(self, place: Place) -> Angles {
   Angles {

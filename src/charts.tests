@@ -47,6 +47,17 @@ test "a point is off the globe, or else is where its place is drawn" {
   }
 }
 
+test "a chart is said to be alike on every meridian just when another one stretches the same" {
+  chart = Chart.new(each(Projection.all), each(centers + [place(89.99, 10.0)]), 20 * degree)
+  longitude = globe.meridian(chart.center.longitude + each(37, 100, -161) * degree)
+  turned = Chart.new(chart.projection, Place { ..chart.center, longitude }, chart.spread)
+  shown = spread_places().filter(at => chart.project(at) is not none)
+  expect chart.is_alike_on_every_meridian() == shown.all(at => {
+    (ours, theirs) = (chart.stretch(at), turned.stretch(at))
+    ours.most.is_near(theirs.most, 1e-9) and ours.least.is_near(theirs.least, 1e-9)
+  })
+}
+
 // Measures the ellipse with a ruler, from the places just beside this one.
 fn measured_stretch(chart: Chart, at: Place) -> Stretch? {
   step = 200

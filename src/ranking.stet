@@ -62,6 +62,11 @@ pub spec fn hides_no_cut(entry: Entry, survey: Survey) -> Bool {
   }
 }
 
+// Where every meridian scores alike, the map is centered on the land's middle one.
+spec fn is_on_middle_if_alike(chart: Chart, survey: Survey) -> Bool {
+  not chart.is_alike_on_every_meridian() or chart.center.longitude == survey.region.span.middle()
+}
+
 // Returns centers all over the region's ranges of latitude and longitude.
 fn starting_centers(survey: Survey, south: Latitude, north: Latitude) -> List<Place> {
   claim result.size <= 42
@@ -171,6 +176,7 @@ fn best_center(survey: Survey, projection: Projection, favor: Favor) -> Entry {
 
   claim identical(result.verdict, scores.judge(survey, result.chart, favor))
   claim is_fit_to_keep(result, survey, projection)
+  claim is_on_middle_if_alike(result.chart, survey)
 
   spread = survey.spread()
   (south, north) = survey.latitudes()
@@ -217,6 +223,7 @@ pub fn rank(survey: Survey, favor: Favor) -> List<Entry> {
   }
 
   claim every entry in result { hides_no_cut(entry, survey) }
+  claim every entry in result { is_on_middle_if_alike(entry.chart, survey) }
 
   // No projection's search found a fairer map than the pick.
   claim every projection in Projection.all {
