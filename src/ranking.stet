@@ -74,7 +74,7 @@ fn starting_centers(survey: Survey, south: Latitude, north: Latitude) -> List<Pl
   span = survey.region.span
   var centers = List<Place>()
 
-  // The middle meridian is first, so that it's kept by a projection to which all are the same.
+  // The middle meridian is first, so that it's kept in a tie.
   for eighths in [0, -1, 1, -2, 2, -3, 3, 4] {
     longitude = globe.meridian(span.middle() + span.width * eighths / 8)
     for quarters in 0..=4 {
@@ -167,16 +167,11 @@ fn walk(survey: Survey, start: Entry, step: Step, favor: Favor) -> Entry {
 }
 
 // Takes the best of the starting centers, and then walks from it for as long as that helps.
-fn best_center(survey: Survey, projection: Projection, favor: Favor) -> Entry {
-  // No map that was judged on the way is fairer than the one that's returned.
+fn search(survey: Survey, projection: Projection, favor: Favor) -> Entry {
   claim every scores.judge(_, _, _) returned tried { not is_beaten(result.verdict, tried) }
-
-  // No region can keep the search busy.
-  claim scores.judge.calls.size <= 30_000
-
+  claim scores.judge.calls.size < 30_000
   claim identical(result.verdict, scores.judge(survey, result.chart, favor))
   claim is_fit_to_keep(result, survey, projection)
-  claim is_on_middle_if_alike(result.chart, survey)
 
   spread = survey.spread()
   (south, north) = survey.latitudes()
@@ -205,6 +200,36 @@ fn best_center(survey: Survey, projection: Projection, favor: Favor) -> Entry {
   var plainest = try_center(survey, Chart.new(projection, level, spread), favor)
   _ = challenge(edit plainest, best)
   plainest
+}
+
+// Moves a map to the middle meridian if all score alike, which never makes it less fair.
+fn centered(survey: Survey, found: Entry, favor: Favor) -> Entry {
+  claim if is_judged(found, survey, favor) { not is_beaten(result.verdict, found.verdict) }
+  claim every scores.judge(_, _, _) returned tried { not is_beaten(result.verdict, tried) }
+  claim scores.judge.calls.size <= 1
+  claim is_judged(result, survey, favor) and is_on_middle_if_alike(result.chart, survey)
+  claim result.chart.projection == found.chart.projection
+  claim result.chart.center.latitude == found.chart.center.latitude
+  claim result.chart.spread == found.chart.spread
+  claim found.chart.is_alike_on_every_meridian() or identical(result.chart, found.chart)
+
+  try_center(survey, scores.on_middle_if_alike(survey, found.chart), favor)
+}
+
+fn best_center(survey: Survey, projection: Projection, favor: Favor) -> Entry {
+  // No map that was judged on the way is fairer than the one that's returned.
+  claim every scores.judge(_, _, _) returned tried { not is_beaten(result.verdict, tried) }
+
+  // No region can keep the search busy.
+  claim scores.judge.calls.size <= 30_000
+
+  claim identical(result.verdict, scores.judge(survey, result.chart, favor))
+  claim is_fit_to_keep(result, survey, projection)
+  claim is_on_middle_if_alike(result.chart, survey)
+
+  // The search itself isn't held to the middle, since a walk that reaches a pole needs its
+  // longitude to tell which way to leave.
+  centered(survey, search(survey, projection, favor), favor)
 }
 
 fn try_center(survey: Survey, chart: Chart, favor: Favor) -> Entry {

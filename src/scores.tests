@@ -258,3 +258,15 @@ test "any chart can be judged, and draws all of a region that it's said to show"
     }
   }
 }
+
+test "rounding can't tell a pole's meridians apart, even for land that ends at the horizon" (
+  meridian: Longitude,
+) {
+  survey = survey_of(box(0.1, 40.0, 10.0, 70.0))
+  projection = each(Projection.orthographic, :stereographic)
+  verdicts = [0, meridian].map(longitude => {
+    judge(survey, Chart.new(projection, Place { latitude: quarter_turn, longitude }), :area)
+  })
+
+  expect verdicts[0] == verdicts[1]
+}
