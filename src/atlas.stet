@@ -48,7 +48,10 @@ pub fn Atlas.new(take survey: Survey, favor: Favor) -> Atlas {
 
   entries = ranking.rank(survey, favor)
   best = entries[0].verdict.score() else panic("some projections can show any region")
-  square = square_for(frames.close_up(entries[0].chart, survey, 800))
+
+  // All the close-ups share the squares, and centering the winner mustn't change the other maps.
+  fitted = entries[0].uncentered else panic("every ranked map comes from a search")
+  square = square_for(frames.close_up(fitted, survey, 800))
   Atlas {
     survey,
     favor,

@@ -123,6 +123,17 @@ test "the close-ups' scale is fitted to the winner, and the globes' is fixed" {
   }
 }
 
+test "centering the winner on the middle meridian doesn't change the other maps' squares" {
+  set_time_limit(120s)
+
+  // Turning this map makes its frame just too wide for squares of 2°.
+  atlas = Atlas.new(survey_of("outline\n45 0\n65 0\n55 70"), :area)
+  winner = atlas.entries[0].chart
+  expect winner.center.longitude == 35 * degree
+  expect square_for(frames.close_up(winner, atlas.survey, 800)) == 5 * degree
+  expect atlas.close_up_style.square == 2 * degree
+}
+
 test "the squares alternate across the date line as they do anywhere else" {
   set_time_limit(120s)
   away = Atlas.new(survey_of(box(20.0, 50.0, 160.0, 200.0)), :shape)

@@ -5,7 +5,11 @@ import ./globe { Latitude, Place, quarter_turn }
 import ./scores { Favor, Verdict }
 import ./survey { Survey }
 
-pub data Entry { chart: Chart, verdict: Verdict }
+pub data Entry {
+  chart: Chart,
+  verdict: Verdict,
+  uncentered: Chart? = none,  // as the search left it, before any move to the middle meridian
+}
 
 // Less is fairer. No score makes up for cutting the region.
 fn Entry.unfairness(self) -> (Int, Int) {
@@ -213,7 +217,8 @@ fn centered(survey: Survey, found: Entry, favor: Favor) -> Entry {
   claim result.chart.spread == found.chart.spread
   claim found.chart.is_alike_on_every_meridian() or identical(result.chart, found.chart)
 
-  try_center(survey, scores.on_middle_if_alike(survey, found.chart), favor)
+  chart = scores.on_middle_if_alike(survey, found.chart)
+  Entry { ..try_center(survey, chart, favor), uncentered: found.chart }
 }
 
 fn best_center(survey: Survey, projection: Projection, favor: Favor) -> Entry {
