@@ -16,6 +16,9 @@ None.
 9. From GeoJSON, my region is exactly the land that some chosen polygon covers within the box,
    whatever the file's order.
 10. A feature that I didn't choose has no say.
+11. Where every meridian scores alike, my map is centered on the middle one of the land that
+    remains. README.md lists those maps.
+12. The center that's printed is that of the map that's scored and drawn.
 
 ## Other rules
 - The globe is a sphere of radius 6,371 km, and corners are rounded to a millionth of a degree.
@@ -34,7 +37,10 @@ None.
   drawn. It's marked, and ranks below every map that keeps the region whole.
 - The search starts within the region and walks from there. A thin or scattered region's best center
   may be far outside it. Its scores can then depend on which corner is written first.
-- Where every meridian scores alike, the center is on the middle one of the land that remains.
+- An azimuthal map whose center is only very near a pole keeps its own meridian, even if its
+  latitude prints as 90.00°. So does transverse Mercator at a pole.
+- If two ranges of longitude are equally the narrowest, the middle is that of the one whose west end
+  comes first going east from 180°.
 - North is up at every map's center. There are no tilted cylinders or cones.
 - A center's latitude is the standard parallel of Bonne and of the cylinders. A cone's two parallels
   are either side of it, by the standard deviation of the region's latitudes. For Mollweide and
@@ -56,6 +62,8 @@ None.
 - Scores that agree to a billionth are a tie, which goes to azimuthal maps, then cones, then the
   rest.
 - The close-ups share one tint scale, which is fitted to the winner. The globes share a fixed one.
+- The close-ups share one size of square, which is fitted to the winner before any move to the
+  middle meridian, so that the move changes no other map's picture.
 - A pixel is counted by the place at its middle. An islet that no middle falls in is still inked.
 - A run replaces the same 13 files in its folder, one at a time, but never its own outlines.
 

@@ -12,7 +12,7 @@ and draws each as a checkered map, tinted by how much it stretches.
 The first of those prints a ranking that begins:
 
      #  Projection                        Score       Area      Shape  Center
-     1  Albers equal-area conic          0.571%         0%      1.82%  62.81°N 96.32°E, parallels 55.87°N 69.76°N
+     1  Albers equal-area conic          0.571%         0%      1.82%  62.81°N 109.10°E, parallels 55.87°N 69.76°N
      2  Lambert azimuthal equal-area      1.21%         0%      3.89%  67.49°N 94.26°E
 
 It saves `maps/ranking.svg`, which shows all the maps side by side with a legend, and a PPM picture
@@ -22,6 +22,11 @@ the PPMs show the whole globe. The exit code is 2 for bad input, and 3 if output
 **Area** is how far the scale of areas typically is from the region's mean. **Shape** is how much
 longer than wide a small circle is typically drawn. Each is a root mean square of logarithms,
 weighted by true area on the globe. **Score** blends their squares, nine to one. Lower is fairer.
+
+Every meridian scores alike for Albers, the conformal conic, Mercator, the cylindrical equal-area
+and the equirectangular, and for the four azimuthal maps when their center is exactly at a pole.
+Those maps are centered halfway along the narrowest range of longitudes that holds all the land that
+remains, or on 0° if the land goes right round the globe.
 
 ## Typed outlines
 A line that says `outline` or `hole` begins a ring, and may name it. Each line after that is a
@@ -95,6 +100,9 @@ Proved, for calls that return:
   maps above cut ones, those above maps that can't show the region, and lower scores first.
 - No map that the search tried, of any projection at any center, beats the pick by that order. The
   scores that this goes by are only tested.
+- Where every meridian scores alike, the ranked map is centered on the middle of the region's span
+  of longitude. Moving it there keeps its latitude and parallels, never makes it less fair, and
+  moves no other map. Which maps score alike is only tested, as is finding the span and its middle.
 - The search tries at most 30,000 centers for each projection.
 - The pick is ranked as whole unless the region's span of longitude goes right round the globe. That
   the span is no wider than it has to be is only tested.
