@@ -1,7 +1,10 @@
 # Notes
 
 ## Open questions about the spec
-None.
+- Should `--round` take the next multiple if the nearest one makes a map cut the region, or lose
+  sight of some of it? For now it takes the nearest, as asked, and the map is marked and ranked as
+  any other such map is. So land that nearly circles the globe can have a whole map without
+  `--round`, and none with it.
 
 ## Rules that must always hold
 1. A place counts in my score by its true area on the globe, and only once.
@@ -9,6 +12,7 @@ None.
 3. Each pixel is counted as exactly one of inside, outside or off the globe.
 4. A pixel shows the place that the projection really puts there, tinted by the real stretching.
 5. The map that's picked is the fairest of those tried, and never cuts my region if another doesn't.
+   With `--round`, those are the twelve rounded maps.
 6. A mistake in my outlines is reported with its line, and in GeoJSON its column, and never guessed
    at. So is an edge that could be read two ways.
 7. Land that I've erased has no say in the ranking.
@@ -17,8 +21,10 @@ None.
    whatever the file's order.
 10. A feature that I didn't choose has no say.
 11. Where every meridian scores alike, my map is centered on the middle one of the land that
-    remains. README.md lists those maps.
-12. The center that's printed is that of the map that's scored and drawn.
+    remains. README.md lists those maps. With `--round`, that meridian is rounded too.
+12. The center and the parallels that are printed are those of the map that's scored and drawn.
+13. With `--round`, each map's center, and its parallels' distance from that, are the nearest
+    multiples of my step. Halfway goes north, east or up. Without it, nothing is rounded.
 
 ## Other rules
 - The globe is a sphere of radius 6,371 km, and corners are rounded to a millionth of a degree.
@@ -38,13 +44,18 @@ None.
 - The search starts within the region and walks from there. A thin or scattered region's best center
   may be far outside it. Its scores can then depend on which corner is written first.
 - An azimuthal map whose center is only very near a pole keeps its own meridian, even if its
-  latitude prints as 90.00°. So does transverse Mercator at a pole.
+  latitude prints as 90.00°. So does transverse Mercator at a pole. An azimuthal map that `--round`
+  puts on a pole is exactly there, so it takes the middle meridian.
 - If two ranges of longitude are equally the narrowest, the middle is that of the one whose west end
   comes first going east from 180°.
 - North is up at every map's center. There are no tilted cylinders or cones.
 - A center's latitude is the standard parallel of Bonne and of the cylinders. A cone's two parallels
   are either side of it, by the standard deviation of the region's latitudes. For Mollweide and
   transverse Mercator it changes nothing, and is the region's mean latitude where that fits.
+- A cone's or a cylinder's standard parallel stops 0.001° short of a pole, and prints as 90.00°, with
+  `--round` too.
+- `--round` rounds the map that the search found, and doesn't look for a fairer round one. It goes by
+  millionths of a degree, so 42.499°, which prints as 42.50°, becomes 42° with a step of 1.
 - A map with a seam also counts as cut if the seam passes between the region's islands, unless it's
   in the widest gap between them. An azimuthal map is cut if the region comes within 1° of the point
   opposite its center.
@@ -63,7 +74,8 @@ None.
   rest.
 - The close-ups share one tint scale, which is fitted to the winner. The globes share a fixed one.
 - The close-ups share one size of square, which is fitted to the winner before any move to the
-  middle meridian, so that the move changes no other map's picture.
+  middle meridian, so that the move changes no other map's picture. With `--round`, that's the
+  winner among the rounded maps, with its center and parallels rounded.
 - A pixel is counted by the place at its middle. An islet that no middle falls in is still inked.
 - A run replaces the same 13 files in its folder, one at a time, but never its own outlines.
 
