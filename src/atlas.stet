@@ -6,6 +6,7 @@ import ./pictures { Picture }
 import ./ranking { Entry }
 import ./rasters { Raster }
 import ./region
+import ./rounding { Rounding }
 import ./scores { Favor }
 import ./survey { Survey }
 import ./tints { Scale }
@@ -41,12 +42,12 @@ fn square_for(frame: Frame) -> Int {
   if wanted <= 10 * degree { 10 * degree } else { globe_square }
 }
 
-pub fn Atlas.new(take survey: Survey, favor: Favor) -> Atlas {
+pub fn Atlas.new(take survey: Survey, favor: Favor, rounding: Rounding? = none) -> Atlas {
   claim identical(result.survey, old survey) and result.favor == favor
-  claim identical(result.entries, ranking.rank(old survey, favor))
+  claim identical(result.entries, ranking.rank(old survey, favor, rounding))
   claim every entry in result.entries { ranking.hides_no_cut(entry, result.survey) }
 
-  entries = ranking.rank(survey, favor)
+  entries = ranking.rank(survey, favor, rounding)
   best = entries[0].verdict.score() else panic("some projections can show any region")
 
   // All the close-ups share the squares, and centering the winner mustn't change the other maps.
@@ -63,8 +64,9 @@ pub fn Atlas.new(take survey: Survey, favor: Favor) -> Atlas {
 
 // No map that's cut open along a meridian and is called whole has a stripe in the coasts that
 // remain. Where there's no hole, it has none in the editor's own outlines.
-pub proof fn whole_maps_have_no_stripe(rings: [Ring], favor: Favor) {
-  claim if survey.of(rings) returns some(surveyed) and Atlas.new(surveyed, favor) returns atlas {
+pub proof fn whole_maps_have_no_stripe(rings: [Ring], favor: Favor, rounding: Rounding?) {
+  claim if survey.of(rings) returns some(surveyed)
+      and Atlas.new(surveyed, favor, rounding) returns atlas {
     every entry in atlas.entries {
       if entry.verdict is :whole(_) and entry.chart.projection.has_seam {
         region.has_no_stripe_along(surveyed.region.coasts, entry.chart.center.longitude)

@@ -134,6 +134,21 @@ test "centering the winner on the middle meridian doesn't change the other maps'
   expect atlas.close_up_style.square == 2 * degree
 }
 
+test "the squares and the scale are fitted to the rounded winner, before it's centered" {
+  set_time_limit(120s)
+
+  // Unrounded, Albers wins with 0.191%, and has squares of 2°.
+  survey = survey_of("outline\n45 0\n65 0\n55 70")
+  coarse = Atlas.new(survey, :area, :ten)
+  expect coarse.entries[0].chart.projection == :azimuthal_equal_area
+  expect coarse.close_up_style == Style { square: 5 * degree, scale: Scale.new(:area, 0.00417) }
+
+  fine = Atlas.new(survey, :area, :half)
+  expect fine.entries[0].uncentered == Chart.new(:albers, helpers.place(55.5, 23.0), 4 * degree)
+  expect square_for(frames.close_up(fine.entries[0].chart, survey, 800)) == 5 * degree
+  expect fine.close_up_style.square == 2 * degree
+}
+
 test "the squares alternate across the date line as they do anywhere else" {
   set_time_limit(120s)
   away = Atlas.new(survey_of(box(20.0, 50.0, 160.0, 200.0)), :shape)
@@ -215,11 +230,13 @@ test "Mercator is tinted as too small near the equator, and too large far from i
   expect north.red() > north.blue() and south.blue() > south.red()
 }
 
-fn check_drawable(take survey: Survey) {
-  atlas = Atlas.new(survey, :area)
-  for entry in atlas.entries {
-    for zoom in Zoom.all {
-      expect atlas.draw(entry, zoom, 16).ppm().size == 13 + 16 * 12 * 3
+fn check_drawable(survey: Survey) {
+  for rounding in [none, some(Rounding.half), some(Rounding.ten)] {
+    atlas = Atlas.new(survey, :area, rounding)
+    for entry in atlas.entries {
+      for zoom in Zoom.all {
+        expect atlas.draw(entry, zoom, 16).ppm().size == 13 + 16 * 12 * 3
+      }
     }
   }
 }

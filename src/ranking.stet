@@ -2,13 +2,14 @@
 import parallel
 import ./charts { Chart, Projection }
 import ./globe { Latitude, Place, quarter_turn }
+import ./rounding { Rounding }
 import ./scores { Favor, Verdict }
 import ./survey { Survey }
 
 pub data Entry {
   chart: Chart,
   verdict: Verdict,
-  uncentered: Chart? = none,  // as the search left it, before any move to the middle meridian
+  uncentered: Chart? = none,  // as it would be with no move to the middle meridian
 }
 
 // Less is fairer. No score makes up for cutting the region.
@@ -241,8 +242,22 @@ fn try_center(survey: Survey, chart: Chart, favor: Favor) -> Entry {
   Entry { chart, verdict: scores.judge(survey, chart, favor) }
 }
 
-// Returns every projection at its best center, with the fairest first.
-pub fn rank(survey: Survey, favor: Favor) -> List<Entry> {
+// Rounds a map and judges it afresh, since it may now cut the region, or not show all of it.
+fn rounded(survey: Survey, exact: Entry, favor: Favor, rounding: Rounding) -> Entry {
+  // Rounding can put an azimuthal map on a pole, and then it belongs on the middle meridian too.
+  chart = rounding.chart(scores.on_middle_if_alike(survey, rounding.chart(exact.chart)))
+  uncentered = exact.uncentered.map(found => rounding.chart(found))
+  Entry { ..try_center(survey, chart, favor), uncentered }
+}
+
+// Returns the map that stands for a projection in the ranking.
+fn contender(survey: Survey, projection: Projection, favor: Favor, rounding: Rounding?) -> Entry {
+  best = best_center(survey, projection, favor)
+  if rounding is some(to) { rounded(survey, best, favor, to) } else { best }
+}
+
+// Returns every projection at its best center, rounded if that's asked for, with the fairest first.
+pub fn rank(survey: Survey, favor: Favor, rounding: Rounding? = none) -> List<Entry> {
   claim result.size == Projection.all.size and is_fairest_first(result)
   claim every projection in Projection.all {
     any entry in result { entry.chart.projection == projection }
@@ -253,18 +268,24 @@ pub fn rank(survey: Survey, favor: Favor) -> List<Entry> {
   }
 
   claim every entry in result { hides_no_cut(entry, survey) }
-  claim every entry in result { is_on_middle_if_alike(entry.chart, survey) }
+  claim if rounding is none {
+    every entry in result { is_on_middle_if_alike(entry.chart, survey) }
+  }
 
   // No projection's search found a fairer map than the pick.
-  claim every projection in Projection.all {
-    not is_beaten(result[0].verdict, best_center(survey, projection, favor).verdict)
+  claim if rounding is none {
+    every projection in Projection.all {
+      not is_beaten(result[0].verdict, best_center(survey, projection, favor).verdict)
+    }
   }
 
   // The pick never cuts a region that leaves any meridian free.
-  claim if not survey.region.span.circles_globe() { result[0].verdict is :whole(_) }
+  claim if rounding is none and not survey.region.span.circles_globe() {
+    result[0].verdict is :whole(_)
+  }
 
-  entries = parallel.map(Projection.all, projection => best_center(survey, projection, favor))
-  prove if not survey.region.span.circles_globe() {
+  entries = parallel.map(Projection.all, it => contender(survey, it, favor, rounding))
+  prove if rounding is none and not survey.region.span.circles_globe() {
     entries[Int(Projection.bonne)].verdict is :whole(_)
   }
 

@@ -283,3 +283,100 @@ test "the tips that holes leave of any two triangles are ranked as if drawn dire
 
   check_ranked_alike(trimmed, direct)
 }
+
+fn entry_for(entries: [Entry], projection: Projection) -> Entry {
+  entries.first_where(entry => entry.chart.projection == projection) else panic("lost")
+}
+
+// A plain model of rounding, which tries every multiple, from the highest down.
+fn modeled_nearest(angle: Int, step: Int) -> Int {
+  List.filled_by(721, at => (360 - at) * step).min_by(multiple => (multiple - angle).abs())
+    else panic("there are no multiples")
+}
+
+type Height = Int where 1 <= it <= 60 * degree
+type Width = Int where degree <= it <= 359 * degree
+
+test "each rounded map is the nearest to the unrounded one, and is scored as itself" (
+  corner: Place,
+  height: Height,
+  width: Width,
+  rounding: Rounding,
+  favor: Favor,
+) {
+  set_time_limit(120s)
+  south = min(corner.latitude, quarter_turn - height)
+  corners = [(height, 0), (0, 0), (0, width / 2), (0, width), (height / 2, width / 2)].map(
+    ((north, east)) => [south + north, globe.meridian(corner.longitude + east)]
+      .map(angle => globe.degrees(angle).to_fixed(6))
+      .join(" ")
+  )
+
+  land = survey_of("outline\n{corners.join("\n")}")
+  step = globe.from_degrees(rounding.written.to_float() else panic("it isn't a number"))
+  entries = rank(land, favor, rounding)
+  expect entries.map(entry => entry.unfairness()).is_sorted()
+  for exact in rank(land, favor) {
+    (projection, center) = (exact.chart.projection, exact.chart.center)
+    latitude = modeled_nearest(center.latitude, step)
+    is_polar = latitude.abs() == 90 * degree and Projection.all[..4].has(projection)
+    meridian = if is_polar { corner.longitude + (width + 1) / 2 } else { center.longitude }
+    longitude = globe.meridian(modeled_nearest(globe.meridian(meridian), step))
+    spread = modeled_nearest(exact.chart.spread, step)
+
+    entry = entry_for(entries, projection)
+    expect entry.chart == Chart.new(projection, Place { latitude, longitude }, spread)
+    if entry.verdict.score() is some(score) {
+      expect (score.billionths - scores.score(land, entry.chart, favor).billionths).abs() <= 1
+    }
+  }
+}
+
+test "an azimuthal map that's rounded onto a pole takes the middle meridian" {
+  set_time_limit(120s)
+
+  // This land runs from 100°W to 166°W, so its middle is 47°E. It's heavier in the west.
+  land = survey_of(box(75.0, 90.0, -100.0, 194.0) + box(70.0, 80.0, -100.0, -20.0))
+  exact = best_center(land, :stereographic, :area).chart.center
+  expect 85 * degree < exact.latitude < 89 * degree and exact.longitude < 0
+
+  entries = rank(land, :area, :ten)
+  for projection in Projection.all[..4] {
+    expect entry_for(entries, projection).chart.center == place(90.0, 50.0)
+  }
+}
+
+test "a map whose seam is rounded onto the land is cut, and ranks below the whole ones" {
+  set_time_limit(120s)
+
+  // Bonne's best seam is just off the tip of the long cape, at 153°E.
+  land = survey_of(box(0.0, 40.0, 0.0, 60.0) + box(20.0, 21.0, -207.0, 0.0))
+  expect rank(land, :area).all(entry => entry.verdict is :whole(_))
+
+  entries = rank(land, :area, :five)
+  expect entries[..10].all(entry => entry.verdict is :whole(_))
+  for (at, projection) in [(10, Projection.bonne), (11, Projection.mollweide)] {
+    expect entries[at].chart.projection == projection and entries[at].verdict is :cut(_)
+    expect entries[at].chart.center == place(20.0, -25.0)
+  }
+}
+
+test "a winner that rounding cuts gives way to a whole map" {
+  set_time_limit(120s)
+
+  // The only gap in this belt is from 179°W to 173°W, where a multiple of 5 is, but none of 10.
+  land = survey_of(box(30.0, 50.0, -173.0, 181.0))
+  expect rank(land, :area, :five)[0].chart.projection == :albers
+
+  entries = rank(land, :area, :ten)
+  expect entries[0].chart.projection == :azimuthal_equidistant
+  expect entries.all(entry => (entry.verdict is :cut(_)) == entry.chart.projection.has_seam)
+}
+
+test "a map whose horizon is rounded onto the land can't show it" {
+  set_time_limit(120s)
+  land = survey_of(box(-10.0, 10.0, -83.0, 91.0))
+  projection = each(Projection.orthographic, :transverse_mercator)
+  expect entry_for(rank(land, :area, :five), projection).verdict is :whole(_)
+  expect entry_for(rank(land, :area, :ten), projection).verdict is :too_large
+}
