@@ -10,6 +10,7 @@ import ./geojson
 import ./outlines { Ring }
 import ./rasters { Counts }
 import ./report
+import ./rounding { Rounding }
 import ./scores { Favor }
 import ./sheet
 import ./survey { Survey }
@@ -21,6 +22,7 @@ data Options {
   only: List<(Text, Text)>,    // take the GeoJSON features with this property
   except: List<(Text, Text)>,  // leave out those with this one
   within: Text?,               // erase the land outside this box
+  round: cli.AnyText?,         // round centers and parallels to 0.5, 1, 5 or 10 degrees
   out: cli.File?,              // the folder for the pictures, if not maps
   width: Width = 800,          // of each PPM picture, in pixels
   globe: Bool,                 // show the whole globe in the PPM pictures
@@ -32,6 +34,7 @@ Options is cli.Cli {
   only as "--only KEY=VALUE",
   except as "--except KEY=VALUE",
   within as "--within WEST,SOUTH,EAST,NORTH",
+  round as "--round STEP",
   out as "-o --out FOLDER"
 }
 
@@ -82,6 +85,11 @@ fn read_survey(file: cli.File, choice: Choice, within: Bounds?) -> Survey {
   )
 }
 
+fn parse_rounding(text: Str) -> Rounding {
+  Rounding.all.first_where(it => it.written == text)
+    else fail Failure.bad_input("--round: STEP has to be 0.5, 1, 5 or 10")
+}
+
 // The files can be made again, so they aren't synced.
 fn save(folder: Path, name: Str, contents: [u8], input: cli.File) {
   path: Path = "{folder}/{name}"
@@ -102,8 +110,9 @@ fn run(options: Options) {
     fail Failure.bad_input("--within: {problem.message}")
   }
 
+  step = options.round.map(it => parse_rounding(it.text()))
   choice = Choice { only: options.only, except: options.except }
-  atlas = Atlas.new(read_survey(options.outlines, choice, within), options.favor)
+  atlas = Atlas.new(read_survey(options.outlines, choice, within), options.favor, step)
   folder: Path = if options.out is some(named) { named.path() } else { "maps" }
 
   var saved = List<(Text, Counts)>()

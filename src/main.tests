@@ -65,11 +65,12 @@ table file_name(projection: Projection) -> Str {
 test "each file and each printed row is its own map's, at the zoom that was asked for"
     with scenarios {
   set_time_limit(120s)
-  (options, favor, zoom) = each(
-    ("--favor area", Favor.area, Zoom.close_up),
-    ("--favor shape --globe", Favor.shape, Zoom.whole_globe),
+  (options, favor, zoom, step) = each<(Str, Favor, Zoom, Rounding?)>(
+    ("--favor area", Favor.area, Zoom.close_up, none),
+    ("--favor shape --globe", Favor.shape, Zoom.whole_globe, none),
+    ("--favor area --globe --round 10", Favor.area, Zoom.whole_globe, Rounding.ten),
   )
-  expected = Atlas.new(survey_of(pacific), favor)
+  expected = Atlas.new(survey_of(pacific), favor, step)
   with_tool(() => {
     printed = run_command("pacific {options} --width 32").stdout
     expect printed.starts_with(
@@ -147,6 +148,15 @@ test "a bad box is refused, and so is one that leaves no land" with scenarios {
       == refusal("--within: SOUTH has to be below NORTH")
     expect run_command("pacific --favor area --within -150,35,150,50")
       == refusal("pacific: no land is left within the box")
+    expect_nothing_written()
+  })
+}
+
+test "any other step is refused with the four, and nothing is written" with scenarios {
+  step = each("3", "0", "-1", "1.0", ".5", "0.50", "05", "+5", "1e1", "5°", "five", "-x", "--globe")
+  with_tool(() => {
+    expect run_command("pacific --favor area --round {step}")
+      == refusal("--round: STEP has to be 0.5, 1, 5 or 10")
     expect_nothing_written()
   })
 }
