@@ -2,7 +2,7 @@
 import parallel
 import ./charts { Chart, Projection }
 import ./globe { Latitude, Place, quarter_turn }
-import ./rounding { Rounding }
+import ./rounding { Rounding, middle_keeps_whole }
 import ./scores { Favor, Verdict }
 import ./survey { Survey }
 
@@ -242,10 +242,26 @@ fn try_center(survey: Survey, chart: Chart, favor: Favor) -> Entry {
   Entry { chart, verdict: scores.judge(survey, chart, favor) }
 }
 
+// The chart is `exact` rounded. Where every meridian scores alike, it's on the rounded middle one.
+spec fn is_rounded(chart: Chart, exact: Chart, survey: Survey, rounding: Rounding) -> Bool {
+  middle = survey.region.span.middle()
+  meridian = if chart.is_alike_on_every_meridian() { middle } else { exact.center.longitude }
+  rounding.gives(chart, exact, meridian)
+}
+
 // Rounds a map and judges it afresh, since it may now cut the region, or not show all of it.
 fn rounded(survey: Survey, exact: Entry, favor: Favor, rounding: Rounding) -> Entry {
+  claim is_rounded(result.chart, exact.chart, survey, rounding)
+  claim is_judged(result, survey, favor)
+
+  // Albers can show any region, and no round meridian is nearer the middle than its own.
+  claim if exact.chart.projection == :albers and rounding.can_keep_whole(survey.region.span) {
+    result.verdict is :whole(_)
+  }
+
   // Rounding can put an azimuthal map on a pole, and then it belongs on the middle meridian too.
   chart = rounding.chart(scores.on_middle_if_alike(survey, rounding.chart(exact.chart)))
+  proof middle_keeps_whole(rounding, survey.region.span, chart.center.longitude)
   uncentered = exact.uncentered.map(found => rounding.chart(found))
   Entry { ..try_center(survey, chart, favor), uncentered }
 }
@@ -272,21 +288,39 @@ pub fn rank(survey: Survey, favor: Favor, rounding: Rounding? = none) -> List<En
     every entry in result { is_on_middle_if_alike(entry.chart, survey) }
   }
 
-  // No projection's search found a fairer map than the pick.
+  // With no rounding, no projection's search found a fairer map than the pick.
   claim if rounding is none {
     every projection in Projection.all {
       not is_beaten(result[0].verdict, best_center(survey, projection, favor).verdict)
     }
   }
 
-  // The pick never cuts a region that leaves any meridian free.
+  // With no rounding, the pick never cuts a region that leaves any meridian free.
   claim if rounding is none and not survey.region.span.circles_globe() {
+    result[0].verdict is :whole(_)
+  }
+
+  // With rounding, each projection is ranked as the rounding of the map that it would have had.
+  claim if rounding is some(to) {
+    every projection in Projection.all {
+      any entry in result {
+        is_rounded(entry.chart, best_center(survey, projection, favor).chart, survey, to)
+      }
+    }
+  }
+
+  // Rounding never leaves the pick cut if a seam on some round meridian would miss the region.
+  claim if rounding is some(to) and to.can_keep_whole(survey.region.span) {
     result[0].verdict is :whole(_)
   }
 
   entries = parallel.map(Projection.all, it => contender(survey, it, favor, rounding))
   prove if rounding is none and not survey.region.span.circles_globe() {
     entries[Int(Projection.bonne)].verdict is :whole(_)
+  }
+
+  prove if rounding is some(to) and to.can_keep_whole(survey.region.span) {
+    entries[Int(Projection.albers)].verdict is :whole(_)
   }
 
   ranked(entries)

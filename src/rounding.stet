@@ -1,6 +1,7 @@
 // Rounds a map's center and parallels to numbers that an atlas would print.
 import ./charts { Chart }
 import ./globe { Longitude, Place, degree }
+import ./span { Span }
 
 // What --round takes. Each step divides a quarter turn and the widest spread, so rounding never
 // goes past either.
@@ -11,14 +12,51 @@ pub table Rounding | written: Str | step: Int {
   ten              | "10"         | 10 * degree
 }
 
-// Returns the nearest multiple of the step. Exactly halfway goes up, which is north or east.
-fn Rounding.nearest(self, angle: Int) -> Int { (angle + @step / 2).floor_div(@step) * @step }
+// An angle that was moved by `shift` is now the nearest multiple of the step. Exactly halfway goes
+// up, which is north or east.
+spec fn Rounding.is_nearest(self, angle: Int, shift: Int) -> Bool {
+  angle % @step == 0 and -@step < 2 * shift <= @step
+}
 
-pub fn Rounding.meridian(self, longitude: Longitude) -> Longitude {
+// The chart is `exact` with its latitude and parallels rounded, on the rounded `meridian`.
+pub spec fn Rounding.gives(self, chart: Chart, exact: Chart, meridian: Longitude) -> Bool {
+  center = chart.center
+  chart.projection == exact.projection
+    and @is_nearest(center.latitude, center.latitude - exact.center.latitude)
+    and @is_nearest(center.longitude, globe.offset(meridian, center.longitude))
+    and @is_nearest(chart.spread, chart.spread - exact.spread)
+}
+
+// Some map with a seam and a round center would keep the span whole.
+pub spec fn Rounding.can_keep_whole(self, span: Span) -> Bool {
+  any center: Longitude { center % @step == 0 and span.stays_whole_around(center) }
+}
+
+// If any round meridian keeps the span whole, so does the one that's nearest to its middle.
+pub proof fn middle_keeps_whole(rounding: Rounding, span: Span, center: Longitude) {
+  claim if rounding.can_keep_whole(span)
+      and rounding.is_nearest(center, globe.offset(span.middle(), center)) {
+    span.stays_whole_around(center)
+  } by {
+    cases rounding
+  }
+}
+
+fn Rounding.nearest(self, angle: Int) -> Int {
+  claim @is_nearest(result, result - angle)
+
+  (angle + @step / 2).floor_div(@step) * @step
+}
+
+fn Rounding.meridian(self, longitude: Longitude) -> Longitude {
+  claim @is_nearest(result, globe.offset(longitude, result))
+
   globe.meridian(@nearest(longitude))
 }
 
 pub fn Rounding.chart(self, exact: Chart) -> Chart {
+  claim @gives(result, exact, exact.center.longitude)
+
   center = Place {
     latitude: @nearest(exact.center.latitude),
     longitude: @meridian(exact.center.longitude),
