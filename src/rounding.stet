@@ -37,8 +37,6 @@ pub proof fn middle_keeps_whole(rounding: Rounding, span: Span, center: Longitud
   claim if rounding.can_keep_whole(span)
       and rounding.is_nearest(center, globe.offset(span.middle(), center)) {
     span.stays_whole_around(center)
-  } by {
-    cases rounding
   }
 }
 
