@@ -5,6 +5,10 @@
   sight of some of it? For now it takes the nearest, as asked, and the map is marked and ranked as
   any other such map is. So land that nearly circles the globe can have a whole map without
   `--round`, and none with it.
+- Should a rounded parallel that prints as 90.00° be exactly at the pole? For now it stops 0.001°
+  short, as it does without `--round`. That matters for the conformal conic: with `--round 10`,
+  examples/antarctica.txt scores 1.87% for area, where exactly 90° would be the stereographic map's
+  2.14%.
 
 ## Rules that must always hold
 1. A place counts in my score by its true area on the globe, and only once.
@@ -52,8 +56,7 @@
 - A center's latitude is the standard parallel of Bonne and of the cylinders. A cone's two parallels
   are either side of it, by the standard deviation of the region's latitudes. For Mollweide and
   transverse Mercator it changes nothing, and is the region's mean latitude where that fits.
-- A cone's or a cylinder's standard parallel stops 0.001° short of a pole, and prints as 90.00°, with
-  `--round` too.
+- A cone's or a cylinder's standard parallel stops 0.001° short of a pole, and prints as 90.00°.
 - `--round` rounds the map that the search found, and doesn't look for a fairer round one. It goes by
   millionths of a degree, so 42.499°, which prints as 42.50°, becomes 42° with a step of 1.
 - A map with a seam also counts as cut if the seam passes between the region's islands, unless it's

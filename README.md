@@ -82,6 +82,25 @@ JSON, but only the chosen features have their geometry checked.
 of file. The box runs east from WEST to EAST, so `170,-25,-170,-10` crosses the date line, and -180
 to 180 keeps every longitude.
 
+## Round numbers
+`--round STEP` gives every map a center and parallels that an atlas would print. STEP is in degrees,
+and is `0.5`, `1`, `5` or `10`, written just so.
+
+    tmp/main examples/russia.txt --favor area --round 1
+
+     #  Projection                        Score       Area      Shape  Center
+     1  Albers equal-area conic          0.571%         0%      1.82%  63.00°N 109.00°E, parallels 56.00°N 70.00°N
+     2  Lambert azimuthal equal-area      1.21%         0%      3.89%  67.00°N 94.00°E
+
+The center's latitude and longitude go to the nearest multiple of STEP, and exactly halfway goes
+north or east. A map that belongs on the middle meridian takes that meridian, rounded, and so does
+an azimuthal map that's rounded onto a pole. A cone's parallels stay either side of its center, and
+stop at a pole. Their distance from it goes to the nearest multiple too, with halfway going up.
+
+The scores, the ranking, the pictures, the pixel counts and the sheet are those of the rounded maps,
+so the winner can change. If rounding makes a map cut the region, or leaves it unable to show all of
+it, the map is marked so and ranks below the whole ones. A finer step may avoid that.
+
 ## What's proved, and what's tested
 Proved, for calls that return:
 - Each pixel is counted exactly once, as inside, outside or off the globe, and a picture's counts
@@ -98,14 +117,20 @@ Proved, for calls that return:
   Finding them is only tested.
 - The ranking has each projection once, with the verdict for the center that it names. It puts whole
   maps above cut ones, those above maps that can't show the region, and lower scores first.
-- No map that the search tried, of any projection at any center, beats the pick by that order. The
-  scores that this goes by are only tested.
-- Where every meridian scores alike, the ranked map is centered on the middle of the region's span
-  of longitude. Moving it there keeps its latitude and parallels, never makes it less fair, and
-  moves no other map. Which maps score alike is only tested, as is finding the span and its middle.
+- Without `--round`, no map that the search tried, of any projection at any center, beats the pick
+  by that order. The scores that this goes by are only tested.
+- Without `--round`, where every meridian scores alike, the ranked map is centered on the middle of
+  the region's span of longitude. Moving it there keeps its latitude and parallels, never makes it
+  less fair, and moves no other map. Which maps score alike is only tested, as is finding the span
+  and its middle.
+- With `--round`, each ranked map's center, and its parallels' distance from that, are the multiples
+  of the step that are nearest to the unrounded map's, with halfway going north, east or up. Where
+  every meridian scores alike for the rounded map, its meridian is the multiple that's nearest to
+  the middle. Reading STEP, placing the parallels and printing the angles are only tested.
 - The search tries at most 30,000 centers for each projection.
-- The pick is ranked as whole unless the region's span of longitude goes right round the globe. That
-  the span is no wider than it has to be is only tested.
+- Without `--round`, the pick is ranked as whole unless the region's span of longitude goes right
+  round the globe. With it, the pick is ranked as whole if a cut along some multiple of the step
+  would miss that span. That the span is no wider than it has to be is only tested.
 - Every typed ring that's accepted has three corners or more, and no edge of exactly 180° of
   longitude. Every GeoJSON ring has three or more, and once they're rounded, no edge of 180° or more
   except along a pole.
