@@ -102,46 +102,53 @@ so the winner can change. If rounding makes a map cut the region, or leaves it u
 it, the map is marked so and ranks below the whole ones. A finer step may avoid that.
 
 ## What's proved, and what's tested
-Proved, for calls that return:
+A few jobs are only tested, and the proved rules take their results as given:
+- Reading the options, and printing and saving the answers.
+- Working out each map's score.
+- Finding the region's *span*, which is the narrowest range of longitudes that holds its land, and
+  the middle of that.
+- Knowing which maps have a *seam*, a meridian along which they're cut open, and whether a region is
+  whole on a map that has none.
+
+Proved of the pictures and the outlines:
 - Each pixel is counted exactly once, as inside, outside or off the globe, and a picture's counts
   add up to its pixels and are its own map's. A pixel is off the globe just when the projection
   finds no place for it, and inside just when the region holds that place. Finding the place, and
   whether the region holds it, are only tested.
 - An edge joins its corners the short way round, and where it crosses a meridian doesn't depend on
   where the date line is.
-- With no hole and no box, if a map that's cut open along a meridian is ranked as whole, no edge of
-  your outlines runs off one side of it and back in at the other. The proof goes from the rings that
-  were read to each corner's longitude from the map's center. That the formulas then draw no tear is
-  only tested, as is which projections have such a cut, and whether a region is whole on the others.
-- With holes or a box, the same holds for the coasts that were found for the land that remains.
-  Finding them is only tested.
-- The ranking has each projection once, with the verdict for the center that it names. It puts whole
-  maps above cut ones, those above maps that can't show the region, and lower scores first.
-- Without `--round`, no map that the search tried, of any projection at any center, beats the pick
-  by that order. The scores that this goes by are only tested.
-- Without `--round`, where every meridian scores alike, the ranked map is centered on the middle of
-  the region's span of longitude. Moving it there keeps its latitude and parallels, never makes it
-  less fair, and moves no other map. Which maps score alike is only tested, as is finding the span
-  and its middle.
-- With `--round`, each ranked map's center, and its parallels' distance from that, are the multiples
-  of the step that are nearest to the unrounded map's, with halfway going north, east or up. Where
-  every meridian scores alike for the rounded map, its meridian is the multiple that's nearest to
-  the middle. Reading STEP, placing the parallels and printing the angles are only tested.
-- The search tries at most 30,000 centers for each projection.
-- Without `--round`, the pick is ranked as whole unless the region's span of longitude goes right
-  round the globe. With it, the pick is ranked as whole if a cut along some multiple of the step
-  would miss that span. That the span is no wider than it has to be is only tested.
-- Every typed ring that's accepted has three corners or more, and no edge of exactly 180° of
-  longitude. Every GeoJSON ring has three or more, and once they're rounded, no edge of 180° or more
-  except along a pole.
-- A feature is chosen just when the rule above says so, and a choice is refused just when a part of
-  it matches no feature. No other feature's geometry is read. Reading the properties is only tested,
-  as is that every chosen feature's land is kept.
-- Where areas and coasts are worked out, a place is land just when one of the outlines around it is
-  erased by none of the holes around it. Finding those rings, and which outlines each hole may
+- If a map with a seam is ranked as whole, no edge of your outlines crosses that seam. With holes or
+  a box, no coast that was found for the remaining land does. Finding those coasts is only tested,
+  as is that the picture then has no tear.
+
+Proved of the ranking:
+- It has each projection once, judged at the center that it names. Whole maps come first, then cut
+  ones, then those that can't show the region. Within each group, lower scores come first.
+- The search tries at most 30,000 centers for each projection. Without `--round`, no map that it
+  tried beats the pick. One that it didn't try may.
+- The pick is ranked as whole unless the span goes right round the globe. With `--round`, that's
+  proved only if a seam on some multiple of the step would miss the span.
+- Without `--round`, where every meridian scores alike, the map is centered on the middle of the
+  span. Moving it there keeps its latitude and parallels, never makes it less fair, and moves no
+  other map. Which maps score alike is only tested.
+- With `--round`, each map's center, and its parallels' distance from that, go to the nearest
+  multiple of the step, with halfway going north, east or up. Where every meridian scores alike for
+  the rounded map, it takes the multiple that's nearest to the middle of the span. Placing the
+  parallels at that distance is only tested.
+
+Proved of reading your file:
+- Every ring that's accepted has three corners or more. A typed one has no edge of exactly 180° of
+  longitude. One from GeoJSON has no edge of 180° or more, except along a pole. That good rings are
+  accepted is only tested.
+- A feature is chosen just when `--only` and `--except` say so, and no other feature's geometry is
+  read. Reading the properties, and keeping every chosen feature's land, are only tested.
+- The check for an `--only` or an `--except` that matches no feature finds every one, and no other.
+  That each run makes this check is only tested.
+- For measuring areas and finding coasts, a place is land just when it's in an outline, and in no
+  hole that erases that outline. Finding the rings that it's in, and which outlines each hole may
   erase, are only tested. So is that the pixels agree.
 
-Only tested:
+Only tested, and how:
 - The projections and their stretching, against textbook examples, round trips and measurements.
 - Which places a region holds, how a ring is closed at a pole, and whether a map can show the
   region.
@@ -156,16 +163,17 @@ Only tested:
   which is within 10% on the rows of thin islands tested.
 - The scores, which come from a few thousand samples. They're within 0.1% of exact or far finer
   integrals on the regions tested, which include cones, cylinders, Bonne and Mollweide up to a pole.
-  Stretching within an island that's under a 500th of the region's extent may be missed.
-- The search for a center, which is local and could miss a better one far away.
+  Stretching within an island that's under about a 100th of the region's width or height is partly
+  missed. If most of the land is such islands, the scores can be too low, and the pick can be wrong.
+- The search for a center, which is local. For scattered land it can miss a much fairer map.
 - The pictures. On one region, each pixel of all twelve maps is compared with a plain model, at both
   zooms and for both choices of `--favor`. The model shares the projections, frames and palette.
 - That each file, printed row and card on the sheet belongs to the map that it names.
 - The numbers that are read from the outlines, which edges are refused as a whole turn, and the line
   and column that are given for a mistake.
 
-The program isn't proved never to panic. Indexes and whole-number arithmetic that the compiler
-couldn't prove safe are checked at run time.
+The program isn't proved never to panic, and the proofs cover only the runs that finish. Indexes and
+whole-number arithmetic that the compiler couldn't prove safe are checked at run time.
 
 A coast of a million corners takes about 15 seconds. A world of half a million takes about 10, typed
 or as GeoJSON. `--width 8000` takes 90 seconds and 2 GB.
