@@ -5,6 +5,25 @@ import ./scores { Score }
 expect [0.0, 1e-12, 1e-6, (1.09999).ln(), (2.0).ln(), (31.0).ln()].map(percent)
   == ["0%", "0%", "0.000100%", "10.0%", "100%", "3000%"]
 
+type Digits = Int where 1000 <= it <= 9999
+type Power = Int where -13 <= it <= -3
+
+test "a percentage fits its column, and has no digit that's false or finer than a score" (
+  digits: Digits,
+  power: Power,
+) {
+  error = F64(digits) * (10.0).powi(power)
+  text = percent(error)
+  number = text.trim_suffix("%").to_float() else panic("it isn't a number")
+  decimals = (text.trim_suffix("%").cut('.').1 else "").size
+  expect text.size <= 10 and decimals <= 7
+  expect (number == 0.0) == (text == "0%")
+
+  last_digit = (10.0).powi(if text == "0%" { -7 } else { -decimals })
+  expect number.is_near(error.expm1() * 100.0, 0.501 * last_digit)
+  expect decimals == 7 or text == "0%" or number >= 99.9 * last_digit
+}
+
 expect setup(Chart.new(:bonne, place(-0.001, -179.5))) == "0.00°N 179.50°W"
 
 expect setup(Chart.new(:albers, place(-5.0, 20.0), 8 * degree))
