@@ -22,6 +22,7 @@ the PPMs show the whole globe. The exit code is 2 for bad input, and 3 if output
 **Area** is how far the scale of areas typically is from the region's mean. **Shape** is how much
 longer than wide a small circle is typically drawn. Each is a root mean square of logarithms,
 weighted by true area on the globe. **Score** blends their squares, nine to one. Lower is fairer.
+Each is printed as a percentage with three digits, but is rounded to seven decimals at most.
 
 Every meridian scores alike for Albers, the conformal conic, Mercator, the cylindrical equal-area
 and the equirectangular, and for the four azimuthal maps when their center is exactly at a pole.

@@ -9,15 +9,18 @@ import ./globe
 const earth_radius_km = 6371.0088
 
 // Writes a number that isn't negative to three significant digits, or all of its whole ones.
-fn three_digits(number: F64) -> Text {
+fn three_digits(number: F64, most_places: Int = 20) -> Text {
   var places = 0
-  while places < 20 and number * (10.0).powi(places) < 99.95 { places += 1 }
+  while places < most_places and number * (10.0).powi(places) < 99.95 { places += 1 }
   number.to_fixed(places)
 }
 
+// A score is kept to a billionth, which is the seventh decimal of a percentage.
+const percent_places = 7
+
 // Writes a logarithmic error as the percentage that it stands for, so that ln 2 is 100%.
 pub fn percent(error: F64) -> Text {
-  if error < 0.5e-9 { "0%" } else { "{three_digits(error.expm1() * 100.0)}%" }
+  if error < 0.5e-9 { "0%" } else { "{three_digits(error.expm1() * 100.0, percent_places)}%" }
 }
 
 fn angle_text(angle: Int, positive: Str, negative: Str) -> Text {
