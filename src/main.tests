@@ -161,6 +161,22 @@ test "any other step is refused with the four, and nothing is written" with scen
   })
 }
 
+test "a second box or step is refused, and so is a corner that's written as a name" with scenarios {
+  with_tool(() => {
+    write_file("wide.txt", "outline\n45 30\n45 120\n70 120\n70 30\n")
+    expect run_command("wide.txt --favor area --within 30,40,60,70 --within 100,40,120,70")
+      == refusal("--within was given twice")
+    write_file("fiji.txt", "outline\n-14 172\n-15 187\n-23 184\n-21 176\n")
+    expect run_command("fiji.txt --favor area --round 1 --round 5")
+      == refusal("--round was given twice")
+    write_file("square.txt", "# A square of four corners.\noutline 0 0\n0 10\n10 10\n10 0\n")
+    expect run_command("square.txt --favor area") == refusal(
+      "square.txt: line 2: a name can't be two numbers, so put this corner on a line of its own"
+    )
+    expect_nothing_written()
+  })
+}
+
 test "a mistake in GeoJSON is refused with its line and its column" with scenarios {
   with_tool(() => {
     write_file(
