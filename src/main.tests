@@ -177,6 +177,37 @@ test "a second box or step is refused, and so is a corner that's written as a na
   })
 }
 
+test "no box or step is dropped, however it's written and wherever it comes" with scenarios {
+  set_time_limit(120s)
+  (option, values) = each(
+    ("--within", ["-180,0,180,45", "160,0,170,90", "nowhere"]),
+    ("--round", ["1", "10", "3"]),
+  )
+  spellings = values.flat_map(value => ["{option} {value}", "{option}={value}"])
+  with_tool(() => {
+    for first in spellings {
+      for second in spellings {
+        for command in [
+          "pacific --favor area {first} {second}",
+          "{first} --favor area {second} {first} -- pacific",
+        ] {
+          expect run_command(command) == refusal("{option} was given twice")
+        }
+      }
+    }
+
+    expect_nothing_written()
+  })
+}
+
+test "one box and one step aren't a repeat, and other options still take their last value"
+    with scenarios {
+  with_tool(() => {
+    options = "--within 0,0,9,9 --round 1 --favor area --favor shape --width 16 --width 20"
+    expect run_command("{options} -- --round") == refusal("--round: no such file or folder")
+  })
+}
+
 test "a mistake in GeoJSON is refused with its line and its column" with scenarios {
   with_tool(() => {
     write_file(

@@ -34,6 +34,42 @@ test "a comma only goes between a corner's numbers" {
   expect parse("outline\n{corner}") fails Mistake { line: 2, problem: :not_a_corner }
 }
 
+// Returns the mistake in these outlines, if there is one.
+fn mistake_in(text: Str) -> Mistake? {
+  _ = parse(text) catch mistake { return mistake }
+  none
+}
+
+table Piece | written: Str {
+  whole     | "7"
+  negative  | "-12.5"
+  too_large | "400"
+  exponent  | "1e1"
+  word      | "Region"
+}
+
+table Gap | written: Str {
+  space   | " "
+  tab     | "\t"
+  comma   | ","
+  listed  | ", "
+  comment | " # "
+}
+
+test "a name is refused just when it would be read as a corner's two numbers on its own line" (
+  first: Piece,
+  rest: List<(Gap, Piece)>,
+) {
+  name =
+    first.written + rest.first_items(2).map(((gap, it)) => "{gap.written}{it.written}").join("")
+  corners = "0 0\n0 1\n1 1\n"
+  is_corner = mistake_in("outline\n{corners}{name}")?.problem != Problem.not_a_corner
+  for (before, kind) in [("", "outline"), ("outline\n{corners}", "hole")] {
+    expect mistake_in("{before}  {kind} {name}\n{corners}")?.line
+      == if is_corner { some(before.count("\n") + 1) } else { none }
+  }
+}
+
 type Filler = blank | comment | corner | ring
 
 // Returns sound lines that may go anywhere in a ring.
@@ -60,14 +96,7 @@ test "a mistake is reported with its own line, whatever sound lines are around i
     ("0 10\n# 0 100\n0 -170\n", Problem.no_short_way),
     ("0 10\n# 0 100\n0 -350\n", Problem.whole_turn),
   ] {
-    found: Mistake? = {
-      _ = parse(head + bad + tail)
-      none
-    } catch mistake {
-      some(mistake)
-    }
-
-    expect found == Mistake { line: head.count("\n") + 1, problem }
+    expect mistake_in(head + bad + tail) == Mistake { line: head.count("\n") + 1, problem }
   }
 }
 
