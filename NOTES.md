@@ -29,11 +29,14 @@
 12. The center and the parallels that are printed are those of the map that's scored and drawn.
 13. With `--round`, each map's center, and its parallels' distance from that, are the nearest
     multiples of my step. Halfway goes north, east or up. Without it, nothing is rounded.
+14. A second box or step, or a corner that's written as a name, is refused.
 
 ## Other rules
 - The globe is a sphere of radius 6,371 km, and corners are rounded to a millionth of a degree.
 - A longitude may be from -360 to 360. One comma may separate a corner's numbers, and any other is
   a mistake.
+- A name of two numbers is refused even if they'd be off the globe, as in `outline 1990 2000`.
+- Any other option that takes one value, such as `--favor`, keeps its last if it's repeated.
 - A typed corner at a pole keeps its longitude, so a wedge whose sides are meridians has two corners
   there. It needs none between them however wide it is, unless it's exactly 180° or has most of the
   globe.

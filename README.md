@@ -31,7 +31,8 @@ remains, or on 0° if the land goes right round the globe.
 
 ## Typed outlines
 A line that says `outline` or `hole` begins a ring, and may name it. Each line after that is a
-corner: a latitude and then a longitude in degrees, with south and west negative.
+corner: a latitude and then a longitude in degrees, with south and west negative. A name that's just
+two numbers, as in `outline 0 0`, is refused as a misplaced corner.
 
     # Across the date line, with a lake in it.
     outline Big island
@@ -81,11 +82,11 @@ JSON, but only the chosen features have their geometry checked.
 ## Trimming to a box
 `--within WEST,SOUTH,EAST,NORTH` erases all land outside that box, as a hole would, in either kind
 of file. The box runs east from WEST to EAST, so `170,-25,-170,-10` crosses the date line, and -180
-to 180 keeps every longitude.
+to 180 keeps every longitude. A second `--within` is refused.
 
 ## Round numbers
 `--round STEP` gives every map a center and parallels that an atlas would print. STEP is in degrees,
-and is `0.5`, `1`, `5` or `10`, written just so.
+and is `0.5`, `1`, `5` or `10`, written just so. A second `--round` is refused.
 
     tmp/main examples/russia.txt --favor area --round 1
 

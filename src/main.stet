@@ -105,7 +105,19 @@ fn save(folder: Path, name: Str, contents: [u8], input: cli.File) {
   }
 }
 
+// cli keeps an option's last value. It could only refuse a repeat of every option, or collect them
+// in a List, which its help would say can be repeated.
+fn refuse_repeat(option: Str) {
+  args = Env.args()
+  end = args.find_where(arg => arg == "--") else args.size
+  if args[..end].count(arg => arg.cut('=').0 == option) > 1 {
+    fail Failure.bad_input("{option} was given twice")
+  }
+}
+
 fn run(options: Options) {
+  for option in ["--within", "--round"] { refuse_repeat(option) }
+
   within = options.within.map(text => bounds.parse(text)) catch problem {
     fail Failure.bad_input("--within: {problem.message}")
   }

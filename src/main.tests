@@ -179,10 +179,8 @@ test "a second box or step is refused, and so is a corner that's written as a na
 
 test "no box or step is dropped, however it's written and wherever it comes" with scenarios {
   set_time_limit(120s)
-  (option, values) = each(
-    ("--within", ["-180,0,180,45", "160,0,170,90", "nowhere"]),
-    ("--round", ["1", "10", "3"]),
-  )
+  (option, values) =
+    each(("--within", ["-180,0,180,45", "160,0,170,90", "nowhere"]), ("--round", ["1", "10", "3"]))
   spellings = values.flat_map(value => ["{option} {value}", "{option}={value}"])
   with_tool(() => {
     for first in spellings {

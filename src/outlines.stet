@@ -25,6 +25,7 @@ pub table Problem | message: Str {
   not_utf8        | "this line isn't UTF-8 text"
   no_outline      | "expected a line that says `outline` first"
   not_a_corner    | "expected `outline`, `hole`, or a latitude and a longitude in degrees"
+  corner_as_name  | "a name can't be two numbers, so put this corner on a line of its own"
   bad_latitude    | "a latitude is from -90 to 90, and comes before its longitude"
   bad_longitude   | "a longitude is from -360 to 360"
   too_few_corners | "an outline or a hole needs at least three corners"
@@ -44,16 +45,20 @@ fn Draft.ring(self) -> Ring {
   Ring { is_hole: @is_hole, corners: @corners.map(it => it.place) }
 }
 
-fn parse_corner(text: Str, line: Int) -> Corner {
+// Returns the two numbers that a corner is written as, whether or not they're on the globe.
+fn two_numbers(text: Str) -> (F64, F64)? {
   // A comma anywhere but between the two numbers may stand for a missing one, or a decimal point.
   words: List<Str> = match text.cut(',') {
     (before, some(after)) => [before.trim(), after.trim()]
     (_, none) => text.words().list()
   }
 
-  [first, second] = words else fail Mistake { line, problem: :not_a_corner }
-  latitude = first.to_float() else fail Mistake { line, problem: :not_a_corner }
-  longitude = second.to_float() else fail Mistake { line, problem: :not_a_corner }
+  [first, second] = words else return none
+  (try first.to_float(), try second.to_float())
+}
+
+fn parse_corner(text: Str, line: Int) -> Corner {
+  (latitude, longitude) = two_numbers(text) else fail Mistake { line, problem: :not_a_corner }
   if not (latitude.abs() <= 90.0) { fail Mistake { line, problem: :bad_latitude } }
   if not (longitude.abs() <= 360.0) { fail Mistake { line, problem: :bad_longitude } }
 
@@ -138,6 +143,9 @@ pub fn parse(text: Str) -> List<Ring> {
     word = content.words().first() else continue
 
     if word == "outline" or (word == "hole" and not drafts.is_empty()) {
+      name = content.trim().trim_prefix(word)
+      if two_numbers(name) is not none { fail Mistake { line, problem: :corner_as_name } }
+
       drafts.push(Draft { is_hole: word == "hole", heading_line: line })
     } else {
       edit draft = drafts.last() else fail Mistake { line, problem: :no_outline }
