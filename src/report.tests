@@ -1,4 +1,5 @@
-import ./globe { degree }
+import ./charts { Projection, Spread }
+import ./globe { Place, degree, quarter_turn }
 import ./helpers { box, place, survey_of }
 import ./scores { Score }
 
@@ -69,4 +70,62 @@ test "cut maps are marked, and one that stretches less than the winner is mentio
     "Bonne stretches less, but cuts the region open.",
   ]
   expect advice(entries[1..])[1] == "No map that was tried keeps the region whole."
+}
+
+// In millionths of a degree. A latitude is printed to the nearest 10,000.
+type Nudge = Int where 0 <= it <= 10_000
+
+// Returns this one, and those where the printed latitude changes.
+fn nudges_with(drawn: Nudge) -> List<Int> { [drawn, 0, 4999, 5000, 5001] }
+
+test "a cone that's printed with a parallel at a pole is the azimuthal map, or has its point" (
+  nudge: Nudge,
+  spread: Spread,
+  favor: Favor,
+) {
+  set_time_limit(120s)
+  side = each(-1, 1)
+  land = survey_of(box(F64(side * 78 - 10), F64(side * 78 + 10), -180.0, 20.0))
+  pole = Place { latitude: side * quarter_turn, longitude: 0 }
+  polar = scores.score(land, Chart.new(:stereographic, pole), favor)
+  for short in nudges_with(nudge) {
+    center = Place { latitude: side * (quarter_turn - spread - short), longitude: 0 }
+    (conformal, albers) =
+      (Chart.new(:conformal_conic, center, spread), Chart.new(:albers, center, spread))
+    is_at_pole = (setup(conformal).cut(',').1 else "").contains("90.00°")
+    if is_at_pole {
+      found = scores.judge(land, conformal, favor).score() else panic("it has no score")
+      expect found.area_error.is_near(polar.area_error, 1e-12) and found.shape_error == 0.0
+    }
+
+    // Any other Albers map draws the pole as an arc.
+    apex = albers.project(pole) else panic("the pole isn't drawn")
+    expect (apex.x.hypot(apex.y) < 1e-12) == is_at_pole
+  }
+}
+
+test "a cylinder has a score just when it isn't printed at a pole" (nudge: Nudge) {
+  set_time_limit(120s)
+  (land, side) = (survey_of(box(86.0, 88.0, 10.0, 40.0)), each(-1, 1))
+  for projection in [Projection.mercator, :cylindrical_equal_area, :equirectangular] {
+    for short in nudges_with(nudge) {
+      chart = Chart.new(projection, Place { latitude: side * (quarter_turn - short), longitude: 0 })
+      expect (scores.judge(land, chart, :area) is :too_large) == setup(chart).starts_with("90.00°")
+    }
+  }
+}
+
+test "a conformal conic shows a pole just when it's printed on that side of the equator" (
+  nudge: Nudge,
+  spread: Spread,
+) {
+  set_time_limit(120s)
+  (land, letter) =
+    each((box(-80.0, 90.0, -60.0, 20.0), "°N"), (box(-90.0, 80.0, -60.0, 20.0), "°S"))
+  gore = survey_of(land)
+  for latitude in nudges_with(nudge).flat_map(it => [-it, it]) {
+    chart = Chart.new(:conformal_conic, Place { latitude, longitude: 0 }, spread)
+    expect (scores.judge(gore, chart, :shape) is not :too_large)
+      == setup(chart).starts_with("0.01{letter}")
+  }
 }
