@@ -1,14 +1,10 @@
 # Notes
 
 ## Open questions about the spec
-- Should `--round` take the next multiple if the nearest one makes a map cut the region, or lose
-  sight of some of it? For now it takes the nearest, as asked, and the map is marked and ranked as
-  any other such map is. So land that nearly circles the globe can have a whole map without
-  `--round`, and none with it.
-- Should a rounded parallel that prints as 90.00° be exactly at the pole? For now it stops 0.001°
-  short, as it does without `--round`. That matters for the conformal conic: with `--round 10`,
-  examples/antarctica.txt scores 1.87% for area, where exactly 90° would be the stereographic map's
-  2.14%.
+- A conformal conic with a parallel at a pole is the polar stereographic, so its seam has closed up.
+  Should it count as whole for land that crosses that seam? For now it's still marked as cut, as
+  examples/antarctica.txt shows with `--round 10`. A whole map beats any cut one, so otherwise the
+  search would end on that cone for every polar cap, and answers that have to stay would change.
 
 ## Rules that must always hold
 1. A place counts in my score by its true area on the globe, and only once.
@@ -30,6 +26,8 @@
 13. With `--round`, each map's center, and its parallels' distance from that, are the nearest
     multiples of my step. Halfway goes north, east or up. Without it, nothing is rounded.
 14. A second box or step, or a corner that's written as a name, is refused.
+15. A map that's printed with a parallel at a pole, or centered on the equator, is judged as that
+    very map.
 
 ## Other rules
 - The globe is a sphere of radius 6,371 km, and corners are rounded to a millionth of a degree.
@@ -59,7 +57,10 @@
 - A center's latitude is the standard parallel of Bonne and of the cylinders. A cone's two parallels
   are either side of it, by the standard deviation of the region's latitudes. For Mollweide and
   transverse Mercator it changes nothing, and is the region's mean latitude where that fits.
-- A cone's or a cylinder's standard parallel stops 0.001° short of a pole, and prints as 90.00°.
+- A conformal conic with a parallel at a pole is true along its other parallel. A cylinder at a pole
+  has no width, so its picture is drawn as if it were at least 0.001° short.
+- A cone on the equator is worked out as very slightly conic. So it may rank just before or just
+  after the cylinder that's the same map, where a tie would put it first.
 - `--round` rounds the map that the search found, and doesn't look for a fairer round one. It goes by
   millionths of a degree, so 42.499°, which prints as 42.50°, becomes 42° with a step of 1.
 - A map with a seam also counts as cut if the seam passes between the region's islands, unless it's

@@ -29,6 +29,13 @@ and the equirectangular, and for the four azimuthal maps when their center is ex
 Those maps are centered halfway along the narrowest range of longitudes that holds all the land that
 remains, or on 0° if the land goes right round the globe.
 
+With `--round` or without, a map at a pole or on the equator is judged as it's printed:
+- A cone's parallel that prints as 90.00° is exactly at the pole. The conformal conic then has the
+  polar stereographic's score.
+- Mercator, the cylindrical equal-area and the equirectangular have no width at 90.00°, so there they
+  can't show the region.
+- A conformal conic at 0.00° is Mercator's map, and can't show land that reaches either pole.
+
 ## Typed outlines
 A line that says `outline` or `hole` begins a ring, and may name it. Each line after that is a
 corner: a latitude and then a longitude in degrees, with south and west negative. A name that's just
@@ -101,7 +108,8 @@ stop at a pole. Their distance from it goes to the nearest multiple too, with ha
 
 The scores, the ranking, the pictures, the pixel counts and the sheet are those of the rounded maps,
 so the winner can change. If rounding makes a map cut the region, or leaves it unable to show all of
-it, the map is marked so and ranks below the whole ones. A finer step may avoid that.
+it, the map is marked so and ranks below the whole ones. It still takes the nearest
+multiple, even if no whole map is left. A finer step may avoid that.
 
 ## What's proved, and what's tested
 A few jobs are only tested, and the proved rules take their results as given:

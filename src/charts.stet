@@ -39,19 +39,28 @@ pub type Chart {
   formulas: Formulas,
 }
 
-// A pole has no length, so a standard parallel has to stop a little short of it.
-const highest_parallel = 90 * degree - degree / 1000
+// Half of the last digit that an angle is printed with.
+const half_digit = degree / 200
 
-fn standard_parallel(latitude: Int) -> Int { latitude.clamp(-highest_parallel, highest_parallel) }
+pub fn prints_as_pole(latitude: Int) -> Bool { latitude.abs() >= quarter_turn - half_digit }
+
+pub fn prints_as_equator(latitude: Int) -> Bool { latitude.abs() < half_digit }
+
+fn cone_parallel(latitude: Int) -> Int {
+  if prints_as_pole(latitude) { latitude.sign() * quarter_turn } else { latitude }
+}
 
 // Returns those of a cone, the southern one first.
 pub fn standard_parallels(center: Place, spread: Spread) -> (Int, Int) {
-  (standard_parallel(center.latitude - spread), standard_parallel(center.latitude + spread))
+  (cone_parallel(center.latitude - spread), cone_parallel(center.latitude + spread))
 }
+
+// A cylinder at a pole has no width. It gets no score, but it still needs a picture.
+const highest_cylinder = 90 * degree - degree / 1000
 
 pub fn Chart.new(projection: Projection, center: Place, spread: Spread = 0) -> Chart {
   latitude = radians(center.latitude)
-  parallel = radians(standard_parallel(center.latitude))
+  parallel = radians(center.latitude.clamp(-highest_cylinder, highest_cylinder))
   (south, north) = standard_parallels(center, spread)
   formulas: Formulas = match projection {
     :azimuthal_equal_area => :view(View.new(:equal_area, latitude))

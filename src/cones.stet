@@ -39,6 +39,12 @@ pub fn Cone.albers(south: F64, north: F64) -> Cone {
 pub fn Cone.conformal(south: F64, north: F64) -> Cone {
   side = side_of(south + north)
   (first, second) = (side * south, side * north)
+
+  // With a parallel at the pole, it's the polar stereographic map, and is true along the other.
+  if max(first, second) >= pi / 2.0 {
+    return Cone { shape: :conformal(1.0, 1.0 + min(first, second).sin()), side }
+  }
+
   exact_spin = if (first - second).abs() < 1e-6 {
     first.sin()
   } else {

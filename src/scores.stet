@@ -60,19 +60,27 @@ fn is_in_gore(survey: Survey, meridian: Longitude) -> Bool {
   -horizon < globe.degrees(west) and globe.degrees(west + span.width) < horizon
 }
 
+fn reaches_either_pole(survey: Survey) -> Bool {
+  survey.reaches_pole(quarter_turn) or survey.reaches_pole(-quarter_turn)
+}
+
 fn can_show(survey: Survey, chart: Chart) -> Bool {
+  latitude = chart.center.latitude
   match chart.projection {
     :orthographic => survey.is_within(horizon, chart.center)
     :transverse_mercator => {
       is_in_gore(survey, chart.center.longitude) or survey.is_within(horizon, chart.center)
     }
     :stereographic => survey.is_within(far_side, chart.center)
-    :mercator => not survey.reaches_pole(quarter_turn) and not survey.reaches_pole(-quarter_turn)
+    :mercator => not charts.prints_as_pole(latitude) and not reaches_either_pole(survey)
+    :cylindrical_equal_area | :equirectangular => not charts.prints_as_pole(latitude)
+
+    // On the equator, this cone is Mercator's cylinder.
+    :conformal_conic if charts.prints_as_equator(latitude) => not reaches_either_pole(survey)
     :conformal_conic => {
-      not survey.reaches_pole(if chart.center.latitude < 0 { quarter_turn } else { -quarter_turn })
+      not survey.reaches_pole(if latitude < 0 { quarter_turn } else { -quarter_turn })
     }
-    :azimuthal_equal_area | :azimuthal_equidistant | :albers | :bonne => true
-    :cylindrical_equal_area | :equirectangular | :mollweide => true
+    :azimuthal_equal_area | :azimuthal_equidistant | :albers | :bonne | :mollweide => true
   }
 }
 
