@@ -202,3 +202,48 @@ test "the region is what some polygon covers, in either order, and its span lose
     }
   }
 }
+
+// The next two would take many minutes if each edge or each place cost as much as all the edges on
+// its meridian, or on its parallel.
+
+// Returns the place that's `along` a line from 10°N 180°, and `aside` to its right.
+fn beside_line(heading: (Int, Int), along: Int, aside: Int) -> Place {
+  (north, east) = heading
+  Place {
+    latitude: 10 * degree + north * along - east * aside,
+    longitude: globe.meridian(180 * degree + east * along + north * aside),
+  }
+}
+
+fn patch(heading: (Int, Int), from: Int, to: Int, left: Int, right: Int) -> Ring {
+  corners = [(from, left), (to, left), (to, right), (from, right)]
+  Ring { corners: corners.map(((along, aside)) => beside_line(heading, along, aside)) }
+}
+
+test "a detailed border is quick to trim and to look up, whichever way it runs" {
+  set_time_limit(60s)
+  (heading, waver) = (each((1, 0), (0, 1), (1, 1)), each(2, 1000))
+  border = List.filled_by(100_000, at => beside_line(heading, at * 90, at % 2 * waver - waver / 2))
+  back = [9 * degree, 0].map(along => beside_line(heading, along, -5 * degree))
+  lake = Ring { ..patch(heading, degree, 2 * degree, -3 * degree, -2 * degree), is_hole: true }
+  region = Region.new([Ring { corners: border + back }, lake])
+  for at in 1..99_999 {
+    expect region.contains(beside_line(heading, at * 90, -waver))
+    expect not region.contains(beside_line(heading, at * 90, waver))
+  }
+}
+
+test "a raster's rows are quick to trim and to look up, in any order and whichever way they run" {
+  set_time_limit(60s)
+  (heading, stride, count) = (each((1, 0), (0, 1)), each(1, 7919), 50_000)
+  rows = List.filled_by(count, at => {
+    row = at * stride % count
+    patch(heading, row * 100, row * 100 + 100, -5 * degree, row % 97 * degree / 100)
+  })
+
+  lake = Ring { ..patch(heading, degree, 2 * degree, -3 * degree, -2 * degree), is_hole: true }
+  region = Region.new(rows + [lake])
+  for row in 0..count {
+    expect region.contains(beside_line(heading, row * 100 + 50, degree / 2 + 1)) == (row % 97 > 50)
+  }
+}
