@@ -1,4 +1,5 @@
 // The edges of a region's rings, and an index that finds those which cross a meridian.
+import ./extents { Extent }
 import ./globe { Latitude, Longitude, Place, full_turn }
 import ./outlines { Ring }
 import ./span { Span, eastward }
@@ -39,6 +40,15 @@ pub fn Edge.west_end(self) -> Place { Place { latitude: @west_latitude, longitud
 
 pub fn Edge.east_end(self) -> Place {
   Place { latitude: @east_latitude, longitude: @span.meridian_at(@span.width) }
+}
+
+pub fn Edge.extent(self) -> Extent {
+  Extent {
+    west: @span.west,
+    east: @span.west + @span.width,
+    south: min(@west_latitude, @east_latitude),
+    north: max(@west_latitude, @east_latitude),
+  }
 }
 
 // Returns where the edge crosses a meridian. It has its west end and not its east end, so a ring

@@ -4,18 +4,19 @@
 // north pole, or an even number if the ring holds that pole. It's in the region if it's within an
 // outline, and within no hole that erases that outline.
 import ./edges { Edge }
+import ./extents { Extent, Tree }
 import ./globe { Latitude, Longitude, Place, quarter_turn }
+import ./loops { Loop }
 import ./outlines { Ring, has_no_hole }
-import ./poles
 import ./span { Span }
 import ./stacks { Role, Stack }
 import ./trimming { Coast }
 
-data RingFacts { role: Role, holds_north_pole: Bool }
-
 pub type Region {
-  rings: List<RingFacts>,
-  index: edges.Index,
+  roles: List<Role>,
+  loops: List<Loop>,
+  tree: Tree,                        // of the loops, for finding a place
+  index: edges.Index,                // for following a meridian
   pub readonly coasts: List<Coast>,  // of the land that the holes leave
   pub readonly span: Span,           // of those coasts
 }
@@ -99,14 +100,11 @@ pub fn Region.new(rings: [Ring]) -> Region {
     }
   }
 
-  roles = stacks.roles_of(left.rings)
+  found = List.filled_by(left.rings.size, at => Loop.new(left.rings[at].corners, at))
   Region {
-    rings: List.filled_by(roles.size, at => {
-      RingFacts {
-        role: roles[at],
-        holds_north_pole: poles.held_by(left.rings[at].corners) == quarter_turn,
-      }
-    }),
+    roles: stacks.roles_of(left.rings),
+    tree: Tree.by_place(found.map(it => it.extent)),
+    loops: found,
     index: edges.Index.new(edges.of(left.rings)),
     span: span_of(left.coasts),
     coasts: left.coasts,
@@ -116,33 +114,26 @@ pub fn Region.new(rings: [Ring]) -> Region {
 pub fn Region.contains(self, place: Place) -> Bool {
   // A place on an edge goes with what's north of it. Nothing is north of the pole, so that goes
   // with what's south.
-  level = min(place.latitude, quarter_turn - 1)
+  point = Place { ..place, latitude: min(place.latitude, quarter_turn - 1) }
 
-  // These come ring by ring. A ring that holds a pole crosses every meridian, so it's among them.
-  near = @index.near(place.longitude)
-
-  // This goes from the last ring back, and needs no Stack, which would be slow to make for each
-  // pixel.
-  var erased_from = @rings.size, end = near.size
-  while end > 0 {
-    ring = near[end - 1].ring
-    var is_within = @rings[ring].holds_north_pole
-    while end > 0 and near[end - 1].ring == ring {
-      if near[end - 1].crossing(place.longitude) is some(latitude) and latitude > level {
-        is_within = not is_within
-      }
-
-      end -= 1
-    }
-
-    if not is_within { continue }
-    match @rings[ring].role {
-      :outline => if ring < erased_from { return true }
-      :hole(first_erased) => erased_from = min(erased_from, first_erased)
-    }
+  // This goes from the last ring back, past any outlines that a hole erases. It needs no Stack,
+  // which would be slow to make for each pixel.
+  var end = @loops.size
+  while @last_holding(point, end) is some(ring) {
+    :hole(first_erased) = @roles[ring] else return true
+    end = first_erased
   }
 
   false
+}
+
+// Returns the last of the rings before `end` that this place is within.
+fn Region.last_holding(self, place: Place, end: Size) -> Size? {
+  @tree.last_meeting(Extent.at(place.latitude, place.longitude), end, ring => {
+    @loops[ring].holds(place, edge => {
+      edge.crossing(place.longitude) is some(latitude) and latitude > place.latitude
+    })
+  })
 }
 
 // Returns how many edges have to be looked at, to follow this meridian.
@@ -156,7 +147,7 @@ pub fn Region.runs_along(self, longitude: Longitude) -> List<Run> {
   for edge in @index.near(longitude) {
     latitude = edge.crossing(longitude) else continue
     crossings.push(Crossing { latitude, ring: edge.ring })
-    if @rings[edge.ring].holds_north_pole and around_pole.last() != edge.ring {
+    if @loops[edge.ring].holds_north_pole and around_pole.last() != edge.ring {
       around_pole.push(edge.ring)
     }
   }
@@ -164,14 +155,14 @@ pub fn Region.runs_along(self, longitude: Longitude) -> List<Run> {
   crossings.sort_by_int(crossing => -crossing.latitude)
 
   var runs = List<Run>(), north: Latitude = quarter_turn, stack = Stack {}
-  for ring in around_pole { stack.cross(ring, @rings[ring].role) }
+  for ring in around_pole { stack.cross(ring, @roles[ring]) }
   for crossing in crossings {
     if crossing.latitude < north and stack.is_land() {
       runs.push(Run { south: crossing.latitude, north })
     }
 
     north = crossing.latitude
-    stack.cross(crossing.ring, @rings[crossing.ring].role)
+    stack.cross(crossing.ring, @roles[crossing.ring])
   }
 
   if north > -quarter_turn and stack.is_land() { runs.push(Run { south: -quarter_turn, north }) }

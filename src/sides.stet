@@ -3,10 +3,10 @@
 // Each side is followed by a path that's infinitely close to the edge, and nothing is rounded. So
 // no sliver is too thin to be found, and edges that run together have nothing between them.
 import ./edges { Edge }
-import ./globe { Latitude, Longitude, Place, quarter_turn }
+import ./extents { Tree }
+import ./globe { Longitude, Place, quarter_turn }
+import ./loops { Loop }
 import ./outlines { Ring }
-import ./poles
-import ./span { eastward }
 import ./stacks { Role, Stack }
 
 // How far along an edge a point is, from its west end.
@@ -88,78 +88,45 @@ fn Path.crossing(self, other: Edge) -> Share? {
   if 0 < part < whole { Share { part, whole } } else { none }
 }
 
-// A ring's corners are all between `south` and `north`.
-data RingFacts { role: Role, pole: Latitude?, south: Latitude, north: Latitude }
-
-fn RingFacts.new(ring: Ring, role: Role) -> RingFacts {
-  var south: Latitude = quarter_turn, north: Latitude = -quarter_turn
-  for corner in ring.corners {
-    south = min(south, corner.latitude)
-    north = max(north, corner.latitude)
-  }
-
-  RingFacts { role, pole: poles.held_by(ring.corners), south, north }
-}
-
-// Returns true only if the ring holds nothing beside the edge.
-fn RingFacts.is_clear_of(self, edge: Edge) -> Bool {
-  @pole is none
-    and (@north < min(edge.west_latitude, edge.east_latitude)
-      or @south > max(edge.west_latitude, edge.east_latitude))
-}
-
 // The rings, arranged for following their edges.
-pub type Layers {
-  rings: List<RingFacts>,
-  at_north_pole: Stack,
-  index: edges.Index,
-  from_west: List<Edge>,  // all the edges, in the order of their west ends
-}
+pub type Layers { roles: List<Role>, loops: List<Loop>, tree: Tree }
 
 pub fn Layers.new(rings: [Ring]) -> Layers {
-  roles = stacks.roles_of(rings)
-  facts = List.filled_by(rings.size, at => RingFacts.new(rings[at], roles[at]))
-  var at_north_pole = Stack {}
-  for number, ring in facts {
-    if ring.pole == quarter_turn { at_north_pole.cross(number, ring.role) }
+  found = List.filled_by(rings.size, at => Loop.new(rings[at].corners, at))
+  Layers {
+    roles: stacks.roles_of(rings),
+    tree: Tree.by_place(found.map(it => it.extent)),
+    loops: found,
   }
-
-  var all_edges = edges.of(rings)
-  index = edges.Index.new(all_edges)
-  all_edges.sort_by_int(edge => edge.span.west)
-  Layers { rings: facts, at_north_pole, index, from_west: all_edges }
 }
 
 data Crossing { at: Share, side: Size, ring: Size }
 
-// Returns the rings that the path starts within, and adds the edges that it goes on to cross.
-fn Layers.follow(self, path: Path, side: Size, edit crossings: List<Crossing>) -> Stack {
-  var stack = @at_north_pole
-  meridian = path.meridian()
-  for other in @index.near(meridian) {
-    ring = @rings[other.ring]
-    if ring.is_clear_of(path.edge) or other.crossing(meridian) is none { continue }
-    if path.starts_south_of(other) { stack.cross(other.ring, ring.role) }
-    if path.crossing(other) is some(at) { crossings.push(Crossing { at, side, ring: other.ring }) }
-  }
-
-  // The rest of the edges that it may cross begin further east.
-  span = path.edge.span
-  first = @from_west.partition_point(other => other.span.west <= span.west)
-  for position in first..first + @from_west.size {
-    other = @from_west[position % @from_west.size]
-    if not (0 < eastward(span.west, other.span.west) < span.width) { break }
-    if path.crossing(other) is some(at) { crossings.push(Crossing { at, side, ring: other.ring }) }
-  }
-
-  stack
+fn Path.starts_within(self, ring: Loop) -> Bool {
+  start = Place { latitude: @edge.west_latitude, longitude: @meridian() }
+  ring.holds(
+    start,
+    other => other.crossing(start.longitude) is not none and @starts_south_of(other),
+  )
 }
 
 // Splits an edge wherever another crosses it or meets it. Visits each piece, from the west end,
 // with the rings on its left and on its right. An edge along a pole has only one side.
 pub fn Layers.each_piece(self, edge: Edge, visit: fn(Share, Share, [Stack])) {
-  var sides = List<Stack>(), crossings = List<Crossing>()
-  for side, path in paths_beside(edge) { sides.push(@follow(path, side, edit crossings)) }
+  (paths, reach) = (paths_beside(edge), edge.extent())
+  var sides = List.filled(paths.size, Stack {}), crossings = List<Crossing>()
+  @tree.each_meeting(reach, ring => {
+    for side, path in paths {
+      if path.starts_within(@loops[ring]) { sides[side].cross(ring, @roles[ring]) }
+    }
+
+    @loops[ring].each_edge_near(reach, other => {
+      for side, path in paths {
+        if path.crossing(other) is some(at) { crossings.push(Crossing { at, side, ring }) }
+      }
+    })
+  })
+
   crossings.sort_with((one, other) => one.at.is_before(other.at))
 
   var from = Share { part: 0, whole: 1 }
@@ -169,7 +136,7 @@ pub fn Layers.each_piece(self, edge: Edge, visit: fn(Share, Share, [Stack])) {
       from = crossing.at
     }
 
-    sides[crossing.side].cross(crossing.ring, @rings[crossing.ring].role)
+    sides[crossing.side].cross(crossing.ring, @roles[crossing.ring])
   }
 
   visit(from, Share { part: 1, whole: 1 }, sides)
