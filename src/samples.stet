@@ -2,8 +2,9 @@
 //
 // The region is sliced into thin strips along meridians, whose areas are added to the cells of a
 // grid. Each cell that gets any becomes one sample, at its center of area.
+import parallel
 import ./globe { Latitude, Place, quarter_turn, radians }
-import ./region { Region }
+import ./region { Region, Run }
 import ./span { Span, eastward }
 
 // The area is on a globe of radius 1.
@@ -89,6 +90,18 @@ fn strips_of(region: Region, span: Span, edge_budget: Int) -> List<Strip> {
   })
 }
 
+// The runs of this many strips are found side by side. Those of all the strips might not fit in
+// memory.
+const strips_per_batch = 256
+
+// Visits each strip in order, with the runs along its probe.
+fn each_strip(region: Region, span: Span, strips: [Strip], visit: fn(Strip, [Run])) {
+  for batch in strips.chunks(strips_per_batch) {
+    found = parallel.map(batch, strip => region.runs_along(span.meridian_at(strip.probe)))
+    for at, runs in found { visit(batch[at], runs) }
+  }
+}
+
 // The strips across a span, and the latitudes and longitudes within which they find the region.
 data Slicing { span: Span, strips: List<Strip>, south: Int, north: Int, occupied: Span }
 
@@ -96,14 +109,14 @@ data Slicing { span: Span, strips: List<Strip>, south: Int, north: Int, occupied
 fn slice(region: Region, span: Span, edge_budget: Int) -> Slicing? {
   strips = strips_of(region, span, edge_budget)
   var south: Int = quarter_turn, north: Int = -quarter_turn, west: Int = span.width, east = 0
-  for strip in strips {
-    for run in region.runs_along(span.meridian_at(strip.probe)) {
+  each_strip(region, span, strips, (strip, runs) => {
+    for run in runs {
       south = min(south, run.south)
       north = max(north, run.north)
       west = min(west, strip.west)
       east = max(east, strip.east)
     }
-  }
+  })
 
   if south >= north { return none }
 
@@ -149,10 +162,10 @@ fn fill_grid(region: Region, slicing: Slicing) -> Grid {
   // strip begins and ends, so that a long run costs no more than a short one.
   var cells = List.filled(grid_size * grid_size, Cell {})
   var changes = List.filled(grid_size * grid_size, Strips {})
-  for Strip { west, east, probe } in slicing.strips {
+  each_strip(region, span, slicing.strips, (Strip { west, east, .. }, runs) => {
     column = west * grid_size / span.width
     strip = Strips { width: east - west, moment: (east - west) * (west + east) }
-    for run in region.runs_along(span.meridian_at(probe)) {
+    for run in runs {
       (first, last) = ((run.south - bottom) / row_height, (run.north - 1 - bottom) / row_height)
       first_top = min(run.north, bottom + (first + 1) * row_height)
       cells[first * grid_size + column].add(strip.between(run.south, first_top))
@@ -162,7 +175,7 @@ fn fill_grid(region: Region, slicing: Slicing) -> Grid {
         changes[last * grid_size + column].add(strip, times: -1)
       }
     }
-  }
+  })
 
   var passing = List.filled(grid_size, Strips {})
   for at, change in changes {
