@@ -62,9 +62,8 @@ fn parse_rings(name: Str, bytes: [u8], choice: Choice) -> List<Ring> {
   }
 }
 
-fn read_survey(file: cli.File, choice: Choice, within: Bounds?) -> Survey {
-  bytes = io.read(file.path()) catch e { fail Failure.bad_input(e.unquoted()) }
-  rings = parse_rings(file.text(), bytes, choice)
+fn parse_survey(name: Str, bytes: [u8], choice: Choice, within: Bounds?) -> Survey {
+  rings = parse_rings(name, bytes, choice)
   if rings.is_empty() {
     reason = if choice.is_empty() {
       "the file has no polygon"
@@ -72,17 +71,22 @@ fn read_survey(file: cli.File, choice: Choice, within: Bounds?) -> Survey {
       "no chosen feature has a polygon"
     }
 
-    fail Failure.bad_input("{file.text()}: there's no land, since {reason}")
+    fail Failure.bad_input("{name}: there's no land, since {reason}")
   }
 
   if within is some(box) {
     return survey.of(box.trim(rings))
-      else fail Failure.bad_input("{file.text()}: no land is left within the box")
+      else fail Failure.bad_input("{name}: no land is left within the box")
   }
 
   survey.of(rings) else fail Failure.bad_input(
-    "{file.text()}: the outlines enclose no area (each edge goes the short way round)"
+    "{name}: the outlines enclose no area (each edge goes the short way round)"
   )
+}
+
+fn read_survey(file: cli.File, choice: Choice, within: Bounds?) -> Survey {
+  bytes = io.read(file.path()) catch e { fail Failure.bad_input(e.unquoted()) }
+  parse_survey(file.text(), bytes, choice, within)
 }
 
 fn parse_rounding(text: Str) -> Rounding {
