@@ -28,6 +28,7 @@
 14. A second box or step, or a corner that's written as a name, is refused.
 15. A map that's printed with a parallel at a pole, or centered on the equator, is judged as that
     very map.
+16. A polygon or an outline that covers no land has no say.
 
 ## Other rules
 - The globe is a sphere of radius 6,371 km, and corners are rounded to a millionth of a degree.
@@ -74,9 +75,11 @@
   that really scores 0.006%.
 - A hole whose corner is only nearly on a slanting edge may leave a sliver, which counts. If all the
   land is about a millionth of a degree thin, it may be refused as having no area.
-- A spike or a bridge with no width counts as part of its outline, unless a later hole that erases
-  some land reaches that outline's edge anywhere, or the outline leaves the box. Then only the
-  outline's land counts.
+- Whether an outline covers land is judged after its corners are rounded. One that has only nearly
+  collapsed to a line is a sliver, which counts. So does one whose land another outline covers too.
+- A spike or a bridge with no width counts as part of an outline that has land, unless a later hole
+  that erases some land reaches that outline's edge anywhere, or the outline leaves the box. Then
+  only the outline's land counts.
 - Scores that agree to a billionth are a tie, which goes to azimuthal maps, then cones, then the
   rest.
 - The close-ups share one tint scale, which is fitted to the winner. The globes share a fixed one.

@@ -58,7 +58,9 @@ holds the pole on its smaller side, unless it's closed by going to a pole and ba
 meridian, when it holds that pole. Where rings overlap, the later one decides.
 
 A hole can trim an outline, and may stick out beyond it. Only the land that remains, however thin,
-decides whether a map cuts the region, whether it can show it, and where it's centered.
+decides whether a map cuts the region, whether it can show it, and where it's centered. An outline
+that covers no land, such as an islet that has collapsed to a point or a line, is checked for
+mistakes and then left out. So is a GeoJSON polygon that covers none.
 
 An edge between two numbers for one meridian, such as 180 and -180 or 0 and 360, could have no
 length or go the whole way round, so it's refused. Add corners along the way, or write both
@@ -127,9 +129,9 @@ Proved of the pictures and the outlines:
   whether the region holds it, are only tested.
 - An edge joins its corners the short way round, and where it crosses a meridian doesn't depend on
   where the date line is.
-- If a map with a seam is ranked as whole, no edge of your outlines crosses that seam. With holes or
-  a box, no coast that was found for the remaining land does. Finding those coasts is only tested,
-  as is that the picture then has no tear.
+- If a map with a seam is ranked as whole, no edge of an outline that covers land crosses that
+  seam. With holes or a box, no coast that was found for the remaining land does. Finding those
+  outlines and coasts is only tested, as is that the picture then has no tear.
 
 Proved of the ranking:
 - It has each projection once, judged at the center that it names. Whole maps come first, then cut

@@ -14,6 +14,7 @@ import ./rounding { Rounding }
 import ./scores { Favor }
 import ./sheet
 import ./survey { Survey }
+import ./trimming
 
 // Ranks map projections by how little they stretch a region.
 data Options {
@@ -74,12 +75,14 @@ fn parse_survey(name: Str, bytes: [u8], choice: Choice, within: Bounds?) -> Surv
     fail Failure.bad_input("{name}: there's no land, since {reason}")
   }
 
+  // This comes before the box, so that an outline with no land can't make that cut anything.
+  land = trimming.with_land(rings)
   if within is some(box) {
-    return survey.of(box.trim(rings))
+    return survey.of(box.trim(land))
       else fail Failure.bad_input("{name}: no land is left within the box")
   }
 
-  survey.of(rings) else fail Failure.bad_input(
+  survey.of(land) else fail Failure.bad_input(
     "{name}: the outlines enclose no area (each edge goes the short way round)"
   )
 }

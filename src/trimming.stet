@@ -136,3 +136,53 @@ pub fn remains(rings: [Ring]) -> Remains {
   // Where the search starts can depend on the first corner, so the coasts keep the file's order.
   Remains { rings: kept, coasts: (coasts + joined(shores)).sorted_by(coast => coast.ring) }
 }
+
+// Marks each outline that has land beside this edge.
+fn mark_land_beside(layers: Layers, edge: Edge, edit is_kept: [Bool]) {
+  // Every patch is beside some edge that has width, so the others needn't be followed.
+  if edge.span.width == 0 { return }
+
+  layers.each_piece(edge, (_, _, stacks) => {
+    for stack in stacks {
+      for outline in stack.outlines {
+        if stack.eraser_of(outline) is none { is_kept[outline] = true }
+      }
+    }
+  })
+}
+
+// Leaves out each polygon or typed outline that covers no land, since it encloses nothing or is all
+// erased. One that has any land, however thin, is kept just as it is.
+pub fn with_land(take rings: List<Ring>) -> List<Ring> {
+  layers = Layers.new(rings)
+  var is_kept = rings.map(ring => ring.is_hole)
+
+  // An outline's first edge usually settles it.
+  for number in 0..rings.size {
+    for edge in edges.of(rings[number..number + 1]) {
+      if is_kept[number] { break }
+      mark_land_beside(layers, edge, edit is_kept)
+    }
+  }
+
+  if not is_kept.has(false) { return rings }
+
+  // Holes may have left land in the middle of an outline, away from its own edges.
+  for edge in edges.of(rings.filter(ring => ring.is_hole)) {
+    mark_land_beside(layers, edge, edit is_kept)
+  }
+
+  // A polygon's rings stay or go together. It has two outlines if it overlaps itself on the globe.
+  var polygons = Set<Size>(), kept = List<Ring>()
+  for number, ring in rings {
+    if not ring.is_hole and is_kept[number] and ring.polygon is some(polygon) {
+      polygons.add(polygon)
+    }
+  }
+
+  for number, ring in take rings {
+    if ring.polygon.map(polygon => polygons.has(polygon)) else is_kept[number] { kept.push(ring) }
+  }
+
+  kept
+}
