@@ -86,7 +86,8 @@
 - The close-ups share one size of square, which is fitted to the winner before any move to the
   middle meridian, so that the move changes no other map's picture. With `--round`, that's the
   winner among the rounded maps, with its center and parallels rounded.
-- A pixel is counted by the place at its middle. An islet that no middle falls in is still inked.
+- A pixel is counted by the place at its middle. An islet that no middle falls in is still inked,
+  unless its pixel is off the globe or beyond the frame.
 - A run replaces the same 13 files in its folder, one at a time, but never its own outlines.
 
 ### GeoJSON and the box

@@ -32,8 +32,8 @@ remains, or on 0° if the land goes right round the globe.
 With `--round` or without, a map at a pole or on the equator is judged as it's printed:
 - A cone's parallel that prints as 90.00° is exactly at the pole. The conformal conic then has the
   polar stereographic's score.
-- Mercator, the cylindrical equal-area and the equirectangular have no width at 90.00°, so there they
-  can't show the region.
+- Mercator, the cylindrical equal-area and the equirectangular have no width at 90.00°, so there
+  they can't show the region.
 - A conformal conic at 0.00° is Mercator's map, and can't show land that reaches either pole.
 
 ## Typed outlines
@@ -113,6 +113,36 @@ so the winner can change. If rounding makes a map cut the region, or leaves it u
 it, the map is marked so and ranks below the whole ones. It still takes the nearest
 multiple, even if no whole map is left. A finer step may avoid that.
 
+## Limits
+The pick and its scores:
+- The search for a center is local. For scattered land it can miss a much fairer map, and a region
+  and its mirror image from east to west can get different picks.
+- Stretching within an island that's under about a 100th of the region's width or height is partly
+  missed. If most of the land is such islands, as for a small land with a far-off islet, the scores
+  can be too low, and the pick can be wrong.
+- A spike with no width, on an outline that has land, counts toward the region's reach. A long one
+  can move the centers far from any land.
+
+The centers:
+- `--round` can cut every map where an unrounded one was whole. The printout then says only that no
+  map keeps the region whole, and not that a finer step might.
+- Without `--round`, a center is printed to two decimals, but is judged to six. A whole map that's
+  set up at just its printed center can have its seam cut a sliver off the land.
+- An azimuthal map whose center is only very near a pole prints as 90.00°, but keeps its own
+  meridian, and not the middle one.
+- A conformal conic with a parallel at a pole is still marked as cut if land crosses the meridian
+  opposite its center, though its picture has no gap there.
+
+The pictures:
+- A map that keeps shapes goes on forever, so its globe stops at about five times the true scale.
+  `--globe` can then leave land out of a map that's called whole, such as Mercator's far north.
+- An islet that's smaller than a pixel is inked as a speck, but one at a map's very edge can be left
+  out, even if the map is called whole.
+- Land that's thinner than a pixel has no pixels inside, and shows only as specks at its corners and
+  about a degree apart.
+- A run that fails while it's saving can leave some of its pictures in the folder, beside an earlier
+  run's pictures and sheet.
+
 ## What's proved, and what's tested
 A few jobs are only tested, and the proved rules take their results as given:
 - Reading the options, and printing and saving the answers.
@@ -167,6 +197,8 @@ Only tested, and how:
 - What remains once holes have erased land: against plain models, against the same land drawn
   directly, and on slivers down to a millionth of a degree. An outline and the hole that erases it
   change nothing, and trimmed land has the direct drawing's remarks, with scores within 1%.
+- That a polygon or an outline with no land has no say. Islets are collapsed in six ways, and the
+  region is compared with that of the file without them.
 - That a region from GeoJSON is the land that some chosen polygon covers within the box, in any
   order. Rings on the flat chart, polygons with holes, and boxes are each compared with a plain
   model. A world of half a million corners gives the same printout and files as it does typed.
@@ -175,17 +207,21 @@ Only tested, and how:
   which is within 10% on the rows of thin islands tested.
 - The scores, which come from a few thousand samples. They're within 0.1% of exact or far finer
   integrals on the regions tested, which include cones, cylinders, Bonne and Mollweide up to a pole.
-  Stretching within an island that's under about a 100th of the region's width or height is partly
-  missed. If most of the land is such islands, the scores can be too low, and the pick can be wrong.
-- The search for a center, which is local. For scattered land it can miss a much fairer map.
+- The search for a center, against a grid of centers and the textbooks' advice.
+- That a map at a pole or on the equator is judged as it's printed, either side of where the printed
+  latitude changes.
 - The pictures. On one region, each pixel of all twelve maps is compared with a plain model, at both
   zooms and for both choices of `--favor`. The model shares the projections, frames and palette.
 - That each file, printed row and card on the sheet belongs to the map that it names.
 - The numbers that are read from the outlines, which edges are refused as a whole turn, and the line
   and column that are given for a mistake.
+- That a second box or step, or a corner that's written as a name, is refused.
 
 The program isn't proved never to panic, and the proofs cover only the runs that finish. Indexes and
 whole-number arithmetic that the compiler couldn't prove safe are checked at run time.
 
 A coast of a million corners takes about 15 seconds. A world of half a million takes about 10, typed
-or as GeoJSON. `--width 8000` takes 90 seconds and 2 GB.
+or as GeoJSON. A border of 100,000 corners along one meridian takes about 4, with a lake or a box
+too, and a raster's 10,000 rows about 8. Thousands of outlines or long slanting edges that all lie
+over one place are slower: 2,000 such outlines take about 25. `--width 8000` takes 90 seconds and 2
+GB.
