@@ -1,94 +1,90 @@
 # Notes
 
-## Open questions about the spec
-- A conformal conic with a parallel at a pole is the polar stereographic, so its seam has closed up.
-  Should it count as whole for land that crosses that seam? For now it's still marked as cut, as
-  examples/antarctica.txt shows with `--round 10`. A whole map beats any cut one, so otherwise the
-  search would end on that cone for every polar cap, and answers that have to stay would change.
-
 ## Rules that must always hold
 1. A place counts in my score by its true area on the globe, and only once.
-2. A region that crosses the date line stays one region, with no stripe across its map.
+2. A region that crosses the date line stays one region, and a map that's called whole has no stripe
+   across any land that remains, however thin.
 3. Each pixel is counted as exactly one of inside, outside or off the globe.
 4. A pixel shows the place that the projection really puts there, tinted by the real stretching.
 5. The map that's picked is the fairest of those tried, and never cuts my region if another doesn't.
    With `--round`, those are the twelve rounded maps.
-6. A mistake in my outlines is reported with its line, and in GeoJSON its column, and never guessed
-   at. So is an edge that could be read two ways.
-7. Land that I've erased has no say in the ranking.
-8. A map that's called whole has no stripe across any land that remains, however thin.
-9. From GeoJSON, my region is exactly the land that some chosen polygon covers within the box,
-   whatever the file's order.
-10. A feature that I didn't choose has no say.
-11. Where every meridian scores alike, my map is centered on the middle one of the land that
-    remains. README.md lists those maps. With `--round`, that meridian is rounded too.
-12. The center and the parallels that are printed are those of the map that's scored and drawn.
-13. With `--round`, each map's center, and its parallels' distance from that, are the nearest
-    multiples of my step. Halfway goes north, east or up. Without it, nothing is rounded.
-14. A second box or step, or a corner that's written as a name, is refused.
-15. A map that's printed with a parallel at a pole, or centered on the equator, is judged as that
-    very map.
-16. A polygon or an outline that covers no land has no say.
+6. What I give is never guessed at. A mistake, an edge that could be read two ways, a corner that's
+   written as a name, and a second box or step are all refused. One in my outlines is reported with
+   its line, and in GeoJSON its column.
+7. Land that I've erased has no say, and nor has a polygon or an outline that covers no land.
+8. From GeoJSON, my region is exactly the land that some chosen polygon covers within the box,
+   whatever the file's order. A feature that I didn't choose has no say.
+9. Where every meridian scores alike, my map is centered on the middle one of the land that remains.
+   README.md lists those maps. With `--round`, that meridian is rounded too.
+10. The center and the parallels that are printed are those of the map that's scored and drawn, even
+    at a pole or on the equator.
+11. With `--round`, each map's center, and its parallels' distance from that, are the nearest
+    multiples of my step. Halfway goes north, east or up.
 
 ## Other rules
-- The globe is a sphere of radius 6,371 km, and corners are rounded to a millionth of a degree.
-- A longitude may be from -360 to 360. One comma may separate a corner's numbers, and any other is
-  a mistake.
+
+### Options and files
+- An option that takes one value, other than `--within` and `--round`, keeps its last if it's
+  repeated.
+- A run replaces the same 13 files in its folder, one at a time, but never its own outlines.
+
+### Outlines
+- The globe is a sphere of radius 6,371 km.
+- A typed corner is rounded to a millionth of a degree. Whether an edge is a whole turn, and whether
+  it ends at a pole, are judged that finely.
+- A typed longitude may be from -360 to 360. One comma may separate a corner's numbers, and any
+  other is a mistake.
 - A name of two numbers is refused even if they'd be off the globe, as in `outline 1990 2000`.
-- Any other option that takes one value, such as `--favor`, keeps its last if it's repeated.
 - A typed corner at a pole keeps its longitude, so a wedge whose sides are meridians has two corners
   there. It needs none between them however wide it is, unless it's exactly 180° or has most of the
   globe.
 - A ring that crosses itself holds what it goes round an odd number of times. A typed one that
   halves the globe exactly holds the north pole, unless it's closed through the south one.
-- A typed edge of exactly 180° of longitude is refused. So are outlines that together enclose no
-  area, which is the one mistake in a file that has no line.
-- Whether an edge is a whole turn, and whether it ends at a pole, are judged to a millionth of a
-  degree.
-- A map that has to cut a region, as one that goes round the globe or a pole, is still scored and
-  drawn. It's marked, and ranks below every map that keeps the region whole.
+
+### Which land counts
+- Outlines that together enclose no area are refused with no line, and so is a choice or a box that
+  leaves no land. If all the land is about a millionth of a degree thin, it may be refused as having
+  no area.
+- Whether an outline covers land is judged after its corners are rounded. One that has only nearly
+  collapsed to a line is a sliver, which counts. So does one whose land another outline covers too,
+  and so does the sliver that a hole may leave if its corner is only nearly on a slanting edge.
+- A spike or a bridge with no width stops counting if a later hole that erases some land reaches its
+  outline's edge anywhere, or if the outline leaves the box. Then only the outline's land counts.
+
+### Centers and scores
 - The search starts within the region and walks from there. A thin or scattered region's best center
   may be far outside it. Its scores can then depend on which corner is written first.
-- An azimuthal map whose center is only very near a pole keeps its own meridian, even if its
-  latitude prints as 90.00°. So does transverse Mercator at a pole. An azimuthal map that `--round`
-  puts on a pole is exactly there, so it takes the middle meridian.
+- Transverse Mercator keeps its own meridian even at a pole.
 - If two ranges of longitude are equally the narrowest, the middle is that of the one whose west end
   comes first going east from 180°.
 - North is up at every map's center. There are no tilted cylinders or cones.
 - A center's latitude is the standard parallel of Bonne and of the cylinders. A cone's two parallels
   are either side of it, by the standard deviation of the region's latitudes. For Mollweide and
   transverse Mercator it changes nothing, and is the region's mean latitude where that fits.
-- A conformal conic with a parallel at a pole is true along its other parallel. A cylinder at a pole
-  has no width, so its picture is drawn as if it were at least 0.001° short.
-- A cone on the equator is worked out as very slightly conic. So it may rank just before or just
-  after the cylinder that's the same map, where a tie would put it first.
+- A conformal conic with a parallel at a pole is true along its other parallel.
 - `--round` rounds the map that the search found, and doesn't look for a fairer round one. It goes by
   millionths of a degree, so 42.499°, which prints as 42.50°, becomes 42° with a step of 1.
 - A map with a seam also counts as cut if the seam passes between the region's islands, unless it's
   in the widest gap between them. An azimuthal map is cut if the region comes within 1° of the point
-  opposite its center.
+  opposite its center. A cut map is still scored and drawn.
 - Orthographic and transverse Mercator maps can't show a region that goes beyond a hemisphere, and
   no map can show one that reaches where it's infinite. These get no score, and a picture of the
   globe in place of a close-up. Transverse Mercator can also show a gore from pole to pole, and its
   search may stall at the hemisphere's limit.
 - Each of a few tiny, far-flung islets may be one sample, so two 5 km islets can score 0% on a map
   that really scores 0.006%.
-- A hole whose corner is only nearly on a slanting edge may leave a sliver, which counts. If all the
-  land is about a millionth of a degree thin, it may be refused as having no area.
-- Whether an outline covers land is judged after its corners are rounded. One that has only nearly
-  collapsed to a line is a sliver, which counts. So does one whose land another outline covers too.
-- A spike or a bridge with no width counts as part of an outline that has land, unless a later hole
-  that erases some land reaches that outline's edge anywhere, or the outline leaves the box. Then
-  only the outline's land counts.
 - Scores that agree to a billionth are a tie, which goes to azimuthal maps, then cones, then the
-  rest.
+  rest. But a cone on the equator is worked out as very slightly conic, so it may rank just before
+  or just after the cylinder that's the same map.
+
+### Pictures
 - The close-ups share one tint scale, which is fitted to the winner. The globes share a fixed one.
 - The close-ups share one size of square, which is fitted to the winner before any move to the
   middle meridian, so that the move changes no other map's picture. With `--round`, that's the
   winner among the rounded maps, with its center and parallels rounded.
 - A pixel is counted by the place at its middle. An islet that no middle falls in is still inked,
   unless its pixel is off the globe or beyond the frame.
-- A run replaces the same 13 files in its folder, one at a time, but never its own outlines.
+- A cylinder at a pole is drawn as if it were at least 0.001° short of it.
 
 ### GeoJSON and the box
 - Whether a ring ends on its first position is judged after rounding, and 180 isn't -180 there. An
@@ -103,7 +99,6 @@
   null, a list or an object matches no value. A property that's given twice matches either value.
 - Each `--only` and each `--except` has to match some feature of the file, chosen or not. The values
   or keys in that message are listed once each, in the file's order.
-- A choice or a box that leaves no land is refused with no line.
 - A byte order mark at the start of the file takes up no column.
 - The box's ranges are judged as written, and its width and height after rounding to a millionth of
   a degree. From 180 to -180 it has no width.
