@@ -1,16 +1,5 @@
-#!/bin/sh
 # Tiny scores have seven decimals, and stay in their columns.
-set -e
-
-# Monaco.
-cat > monaco.txt <<'END'
-outline
-43.72 7.40
-43.75 7.43
-43.74 7.44
-END
-"$PROGRAM" monaco.txt --favor shape --width 40 > out
-diff - out <<'END'
+test/inputs/monaco.txt --favor shape --width 40
 The region is about 2.68 km², where shape matters more.
 
  #  Projection                        Score       Area      Shape  Center
@@ -43,4 +32,3 @@ The region is about 2.68 km², where shape matters more.
 
 Fairest: Stereographic, at 43.74°N 7.42°E.
 All the maps are side by side in ranking.svg.
-END

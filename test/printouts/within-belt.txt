@@ -1,19 +1,5 @@
-#!/bin/sh
 # --within cuts a box from a belt that goes round the globe.
-set -e
-
-cat > region.txt <<'END'
-outline
-30 0
-30 120
-30 -120
-hole
-60 0
-60 120
-60 -120
-END
-"$PROGRAM" region.txt --within 0,20,100,50 --favor area --width 40 > out
-diff - out <<'END'
+test/inputs/belt.txt --within 0,20,100,50 --favor area --width 40
 The region is about 18,800,000 km², where area matters more.
 
  #  Projection                        Score       Area      Shape  Center
@@ -46,4 +32,3 @@ The region is about 18,800,000 km², where area matters more.
 
 Fairest: Albers equal-area conic, at 40.30°N 50.00°E, parallels 34.56°N 46.04°N.
 All the maps are side by side in ranking.svg.
-END

@@ -1,0 +1,5 @@
+outline
+-80 -60
+-80 20
+90 20
+90 -60

@@ -1,0 +1,5 @@
+outline
+-14 172
+-15 187
+-23 184
+-21 176
