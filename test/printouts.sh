@@ -11,4 +11,10 @@ for case in "$project"/test/printouts/*.txt; do
   shift
   "$PROGRAM" "$input" "$@" > out
   tail -n +3 "$case" | diff - out
+
+  # The twelve pictures and the sheet that it names are in the folder, and nothing else is.
+  folder=$(echo "$*" | sed -n 's/.* -o \([^ ]*\).*/\1/p')
+  ls "${folder:=maps}" > saved
+  grep -oE '[a-z-]+\.(ppm|svg)' out | sort | diff - saved
+  rm -r "$folder"
 done

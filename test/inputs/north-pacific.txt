@@ -1,0 +1,5 @@
+outline North Pacific
+20 150
+20 -140
+55 -140
+55 150
