@@ -1,11 +1,11 @@
 // The ranked maps of one region, drawn in one style.
 import ./frames { Frame, Width }
 import ./globe { degree }
-import ./outlines { Ring, has_no_hole }
 import ./pictures { Picture }
 import ./ranking { Entry }
 import ./rasters { Raster }
 import ./region
+import ./rings { Ring, has_no_hole }
 import ./rounding { Rounding }
 import ./scores { Favor }
 import ./survey { Survey }

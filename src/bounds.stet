@@ -1,7 +1,7 @@
 // The box that --within gives, and how it erases the land outside it.
 import ./globe { Latitude, Longitude, Place, full_turn, half_turn, quarter_turn }
-import ./outlines { Ring }
 import ./poles
+import ./rings { Ring, offset_after }
 import ./span { Span, eastward }
 import ./trimming
 
@@ -42,7 +42,7 @@ fn around(ring: Ring) -> Bounds {
   start = ring.corners[0]
   var south = start.latitude, north = start.latitude, turned = 0, least = 0, most = 0
   for at, corner in ring.corners {
-    turned += poles.offset_after(ring.corners, at)
+    turned += offset_after(ring.corners, at)
     (least, most) = (min(least, turned), max(most, turned))
     (south, north) = (min(south, corner.latitude), max(north, corner.latitude))
   }

@@ -1,5 +1,6 @@
 import ./globe { degree }
 import ./helpers { GridPolygon, GridRing, box, cap, place, survey_of }
+import ./outlines
 import ./region { Region }
 import ./survey
 

@@ -1,7 +1,7 @@
 // The edges of a region's rings, and an index that finds those which cross a meridian.
 import ./extents { Extent }
 import ./globe { Latitude, Longitude, Place, full_turn }
-import ./outlines { Ring }
+import ./rings { Ring, corner_after }
 import ./span { Span, eastward }
 
 // A line that is straight in latitude and longitude.
@@ -29,7 +29,7 @@ pub fn of(rings: [Ring]) -> List<Edge> {
   var all = List<Edge>()
   for number, ring in rings {
     for at, corner in ring.corners {
-      all.push(Edge.between(corner, ring.corners[(at + 1) % ring.corners.size], number))
+      all.push(Edge.between(corner, corner_after(ring.corners, at), number))
     }
   }
 

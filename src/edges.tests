@@ -11,9 +11,8 @@ test "an edge crosses the date line, and not the rest of the globe" {
 
 test "the index finds each crossing once" (first: Place, rest: List<Place>, anywhere: Longitude) {
   corners = [first] + rest
-  edges = List.filled_by(corners.size, at => {
-    Edge.between(corners[at], corners[(at + 1) % corners.size], at)
-  })
+  edges =
+    List.filled_by(corners.size, at => { Edge.between(corners[at], corner_after(corners, at), at) })
 
   index = Index.new(edges)
 

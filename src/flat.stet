@@ -1,8 +1,8 @@
 // Puts a ring that's drawn on a flat chart of longitude and latitude, as GeoJSON's are, on the
 // globe.
 import ./globe { Latitude, Place, degree, full_turn, half_turn, quarter_turn }
-import ./outlines { Ring }
 import ./poles
+import ./rings { Ring, corner_after, offset_after }
 import ./trimming
 
 // On the chart, 180 and -180 are a whole turn apart.
@@ -31,14 +31,14 @@ fn as_typed(positions: [Position]) -> List<Place> {
 fn is_read_alike(positions: [Position], typed: [Place]) -> Bool {
   var lost = 0
   for at, from in positions {
-    to = positions[(at + 1) % positions.size]
+    to = corner_after(positions, at)
     if is_along_pole(from, to) and to.latitude > 0 { lost += to.longitude - from.longitude }
   }
 
   for at, from in typed {
-    offset = poles.offset_after(typed, at)
+    offset = offset_after(typed, at)
     if offset == -half_turn { return false }
-    if min(from.latitude, typed[(at + 1) % typed.size].latitude) == quarter_turn { lost -= offset }
+    if min(from.latitude, corner_after(typed, at).latitude) == quarter_turn { lost -= offset }
   }
 
   (lost / full_turn % 2 != 0) == (poles.held_by(typed) == quarter_turn)
@@ -48,7 +48,7 @@ fn is_read_alike(positions: [Position], typed: [Place]) -> Bool {
 fn spelled_out(positions: [Position]) -> List<Place> {
   var corners = List<Place>()
   for at, from in positions {
-    east = positions[(at + 1) % positions.size].longitude - from.longitude
+    east = corner_after(positions, at).longitude - from.longitude
     steps = if east.abs() < half_turn { 1 } else { east.abs().ceil_div(120 * degree) }
     for step in 0..steps {
       corners.push(Position { ..from, longitude: from.longitude + east * step / steps }.place())
@@ -69,7 +69,7 @@ fn on_globe(positions: [Position]) -> List<Place> {
 fn part_beside(positions: [Position], cut: ChartLongitude, side: Int) -> List<Position> {
   var part = List<Position>()
   for at, from in positions {
-    to = positions[(at + 1) % positions.size]
+    to = corner_after(positions, at)
     (start, end) = (from.longitude - cut, to.longitude - cut)
     if start * side >= 0 { part.push(from) }
     if start.sign() * end.sign() < 0 {

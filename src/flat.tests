@@ -1,4 +1,5 @@
 import ./helpers { place }
+import ./outlines
 import ./region { Region }
 import ./span
 
@@ -64,7 +65,7 @@ fn accepted(corners: [(Column, Row)]) -> List<Position> {
   coarse = chart(corners.map(((column, row)) => (column * 30, row * 30)))
   var positions = List<Position>()
   for at, from in coarse {
-    to = coarse[(at + 1) % coarse.size]
+    to = corner_after(coarse, at)
     east = to.longitude - from.longitude
     steps = if east.abs() < half_turn or is_along_pole(from, to) { 1 } else { 5 }
     for step in 0..steps {
@@ -100,6 +101,6 @@ test "a ring holds what it encloses on the chart, whatever it does at the poles"
 
   for ring in rings_of(positions) {
     expect ring.size >= 3
-    for at in 0..ring.size { expect poles.offset_after(ring, at) != -half_turn }
+    for at in 0..ring.size { expect offset_after(ring, at) != -half_turn }
   }
 }

@@ -5,7 +5,7 @@ import ./choices { Choice, Property }
 import ./flat { Position }
 import ./globe { full_turn, half_turn, quarter_turn }
 import ./json_paths
-import ./outlines { Ring }
+import ./rings { Ring }
 
 const long_edge_message: Text =
   "the edge from this position to the next spans 180 degrees of longitude or more, so add "

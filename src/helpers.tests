@@ -1,7 +1,8 @@
 // Shorthands that several modules' tests share.
 import ./globe { Place }
-import ./outlines { Ring }
+import ./outlines
 import ./region { Region }
+import ./rings { Ring }
 import ./survey { Survey }
 
 pub fn place(latitude: F64, longitude: F64) -> Place {

@@ -3,6 +3,7 @@ import ./edges { Edge }
 import ./extents { Extent, Group, Tree }
 import ./globe { Longitude, Place, full_turn, quarter_turn }
 import ./poles
+import ./rings { corner_after }
 
 // A chain is some edges in a row. It's quicker to try this many than to search among them.
 const edges_per_chain = 8
@@ -24,7 +25,7 @@ pub fn Loop.new(corners: [Place], ring: Size) -> Loop {
       chains.push(Extent.at(from.latitude, longitude))
     }
 
-    to = corners[(at + 1) % corners.size]
+    to = corner_after(corners, at)
     all.push(Edge.between(from, to, ring))
     longitude += globe.offset(from.longitude, to.longitude)
     edit chain = chains[at / edges_per_chain]

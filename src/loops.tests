@@ -1,6 +1,6 @@
 import ./globe { degree }
 import ./helpers { GridRing, rings_of }
-import ./outlines { Ring }
+import ./rings { Ring }
 
 fn is_north_of(edge: Edge, place: Place) -> Bool {
   edge.crossing(place.longitude) is some(latitude) and latitude > place.latitude

@@ -7,9 +7,10 @@ import ./bounds { Bounds }
 import ./choices { Choice }
 import ./frames { Width }
 import ./geojson
-import ./outlines { Ring }
+import ./outlines
 import ./rasters { Counts }
 import ./report
+import ./rings { Ring }
 import ./rounding { Rounding }
 import ./scores { Favor }
 import ./sheet

@@ -1,21 +1,7 @@
 // Reads the editor's file of outlines. README.md describes the format.
 import ./globe { Place, full_turn, half_turn, quarter_turn }
 import ./poles
-
-// A closed line: its last corner joins its first.
-//
-// A hole erases the outlines before it. If it's part of a polygon, it erases only that polygon's.
-// The rings of one polygon come one after another.
-pub data Ring {
-  is_hole: Bool = false,
-  corners: List<Place>,
-  polygon: Size? = none,
-  is_outside_box: Bool = false,  // it's one of the holes that --within adds, which come last
-}
-
-pub spec fn has_no_hole(rings: [Ring]) -> Bool {
-  every ring in rings { not ring.is_hole }
-}
+import ./rings { Ring, corner_after }
 
 const whole_turn_message: Text =
   "the edge from this corner to the next could span 0 or 360 degrees of "
@@ -112,7 +98,7 @@ fn Draft.checked_ring(self) -> Ring {
   }
 
   for at, corner in corners {
-    next = corners[(at + 1) % corners.size]
+    next = corner_after(corners, at)
     if globe.offset(corner.place.longitude, next.place.longitude) == -half_turn {
       fail Mistake { line: corner.line, problem: :no_short_way }
     }

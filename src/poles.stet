@@ -1,10 +1,6 @@
 // What a ring that goes round the globe does at the poles.
 import ./globe { Latitude, Place, full_turn, half_turn, quarter_turn, radians }
-
-// Returns how far east the edge that leaves this corner goes.
-pub fn offset_after(corners: [Place], at: Int) -> Int {
-  globe.offset(corners[at].longitude, corners[(at + 1) % corners.size].longitude)
-}
+import ./rings { corner_after, offset_after }
 
 // Returns how many times the ring goes round the globe eastward.
 fn laps(corners: [Place]) -> Int {
@@ -17,7 +13,7 @@ fn laps(corners: [Place]) -> Int {
 fn is_slit_to(corners: [Place], pole: Latitude) -> Bool {
   tip = corners.first_where(corner => corner.latitude == pole) else return false
   for at, corner in corners {
-    next = corners[(at + 1) % corners.size]
+    next = corner_after(corners, at)
     if pole != corner.latitude and pole != next.latitude { continue }
     if corner.longitude != tip.longitude or next.longitude != tip.longitude { return false }
   }
@@ -30,7 +26,7 @@ fn is_slit_to(corners: [Place], pole: Latitude) -> Bool {
 fn area_from_equator(corners: [Place]) -> F64 {
   var area = 0.0
   for at, corner in corners {
-    (from, to) = (radians(corner.latitude), radians(corners[(at + 1) % corners.size].latitude))
+    (from, to) = (radians(corner.latitude), radians(corner_after(corners, at).latitude))
     half_rise = (to - from) / 2.0
     taper = if half_rise == 0.0 { 1.0 } else { half_rise.sin() / half_rise }
     area += radians(offset_after(corners, at)) * (from + half_rise).sin() * taper
@@ -60,7 +56,7 @@ pub data Detour { after: Size, corners: List<Place> }
 pub fn detour(corners: [Place]) -> Detour? {
   (pole, count) = (try held_by(corners), laps(corners))
   along_pole = List.filled_by(corners.size, at => at).filter(at => {
-    corners[at].latitude == pole and corners[(at + 1) % corners.size].latitude == pole
+    corners[at].latitude == pole and corner_after(corners, at).latitude == pole
   })
 
   after = try along_pole.max_by(at => offset_after(corners, at) * count)

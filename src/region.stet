@@ -7,7 +7,7 @@ import ./edges { Edge }
 import ./extents { Extent, Tree }
 import ./globe { Latitude, Longitude, Place, quarter_turn }
 import ./loops { Loop }
-import ./outlines { Ring, has_no_hole }
+import ./rings { Ring, has_no_hole }
 import ./span { Span }
 import ./stacks { Role, Stack }
 import ./trimming { Coast }

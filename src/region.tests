@@ -1,5 +1,6 @@
 import ./globe { degree }
 import ./helpers { GridPolygon, GridRing, box, cap, place, region_of, rings_of }
+import ./outlines
 
 test "a region across the date line holds what's near it, and nothing round the back" {
   region = region_of("outline\n-10 170\n-10 -170\n10 -170\n10 170")

@@ -6,7 +6,7 @@ import ./edges { Edge }
 import ./extents { Tree }
 import ./globe { Longitude, Place, quarter_turn }
 import ./loops { Loop }
-import ./outlines { Ring }
+import ./rings { Ring }
 import ./stacks { Role, Stack }
 
 // How far along an edge a point is, from its west end.

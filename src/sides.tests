@@ -1,5 +1,6 @@
 import ./globe { degree }
 import ./helpers { GridRing, box, cap, place, rings_of }
+import ./outlines
 import ./region { Region }
 
 // Returns the pieces of the first ring's first edge: their ends, and the holes on each side.

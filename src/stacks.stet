@@ -1,7 +1,7 @@
 // Whether a place is land, given the rings that it's within.
 //
 // It's land if it's within an outline, and within no hole that erases that outline.
-import ./outlines { Ring }
+import ./rings { Ring }
 
 // A hole erases the outlines from the ring numbered `first_erased` up to itself.
 pub type Role = outline | hole(first_erased: Size)

@@ -3,8 +3,8 @@ import vectors { Vec3 }
 import ./charts { Spread }
 import ./edges { Edge }
 import ./globe { Latitude, Longitude, Place, degree, half_turn, quarter_turn }
-import ./outlines { Ring, has_no_hole }
 import ./region { Region, has_no_stripe, has_no_stripe_along }
+import ./rings { Ring, has_no_hole }
 import ./samples { Sample }
 import ./trimming { Coast }
 

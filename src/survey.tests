@@ -1,4 +1,5 @@
 import ./helpers { GridRing, box, cap, place, rings_of, survey_of }
+import ./outlines
 import ./span { eastward }
 
 test "the middle of a region across the date line is on the date line" {

@@ -1,7 +1,7 @@
 // What remains of the editor's rings, once her holes have erased what they cover.
 import ./edges { Edge }
 import ./globe { Place }
-import ./outlines { Ring, has_no_hole }
+import ./rings { Ring, corner_after, has_no_hole }
 import ./sides { Layers, Share }
 import ./stacks { Stack }
 
@@ -73,7 +73,7 @@ fn traces_of(rings: [Ring]) -> List<Trace> {
   var traces = List.filled(rings.size, Trace {})
   for number, ring in rings {
     for at, corner in ring.corners {
-      edge = Edge.between(corner, ring.corners[(at + 1) % ring.corners.size], number)
+      edge = Edge.between(corner, corner_after(ring.corners, at), number)
       trace_edge(rings, layers, edge, corner, edit traces)
     }
   }

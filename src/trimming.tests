@@ -1,5 +1,6 @@
 import ./globe { Longitude }
 import ./helpers { GridPolygon, GridRing, box, place }
+import ./outlines
 import ./region { Region }
 import ./samples
 
