@@ -4,18 +4,15 @@
 // north pole, or an even number if the ring holds that pole. It's in the region if it's within an
 // outline, and within no hole that erases that outline.
 import ./edges { Edge }
-import ./extents { Extent, Tree }
 import ./globe { Latitude, Longitude, Place, quarter_turn }
-import ./loops { Loop }
+import ./layers { Layers }
 import ./rings { Ring, has_no_hole }
 import ./span { Span }
-import ./stacks { Role, Stack }
+import ./stacks { Stack }
 import ./trimming { Coast }
 
 pub type Region {
-  roles: List<Role>,
-  loops: List<Loop>,
-  tree: Tree,                        // of the loops, for finding a place
+  layers: Layers,                    // for finding a place
   index: edges.Index,                // for following a meridian
   pub readonly coasts: List<Coast>,  // of the land that the holes leave
   pub readonly span: Span,           // of those coasts
@@ -100,11 +97,8 @@ pub fn Region.new(rings: [Ring]) -> Region {
     }
   }
 
-  found = List.filled_by(left.rings.size, at => Loop.new(left.rings[at].corners, at))
   Region {
-    roles: stacks.roles_of(left.rings),
-    tree: Tree.by_place(found.map(it => it.extent)),
-    loops: found,
+    layers: Layers.new(left.rings),
     index: edges.Index.new(edges.of(left.rings)),
     span: span_of(left.coasts),
     coasts: left.coasts,
@@ -118,22 +112,13 @@ pub fn Region.contains(self, place: Place) -> Bool {
 
   // This goes from the last ring back, past any outlines that a hole erases. It needs no Stack,
   // which would be slow to make for each pixel.
-  var end = @loops.size
-  while @last_holding(point, end) is some(ring) {
-    :hole(first_erased) = @roles[ring] else return true
+  var end = @layers.loops.size
+  while @layers.last_holding(point, end) is some(ring) {
+    :hole(first_erased) = @layers.roles[ring] else return true
     end = first_erased
   }
 
   false
-}
-
-// Returns the last of the rings before `end` that this place is within.
-fn Region.last_holding(self, place: Place, end: Size) -> Size? {
-  @tree.last_meeting(Extent.at(place.latitude, place.longitude), end, ring => {
-    @loops[ring].holds(place, edge => {
-      edge.crossing(place.longitude) is some(latitude) and latitude > place.latitude
-    })
-  })
 }
 
 // Returns how many edges have to be looked at, to follow this meridian.
@@ -147,7 +132,7 @@ pub fn Region.runs_along(self, longitude: Longitude) -> List<Run> {
   for edge in @index.near(longitude) {
     latitude = edge.crossing(longitude) else continue
     crossings.push(Crossing { latitude, ring: edge.ring })
-    if @loops[edge.ring].holds_north_pole and around_pole.last() != edge.ring {
+    if @layers.loops[edge.ring].holds_north_pole and around_pole.last() != edge.ring {
       around_pole.push(edge.ring)
     }
   }
@@ -155,14 +140,14 @@ pub fn Region.runs_along(self, longitude: Longitude) -> List<Run> {
   crossings.sort_by_int(crossing => -crossing.latitude)
 
   var runs = List<Run>(), north: Latitude = quarter_turn, stack = Stack {}
-  for ring in around_pole { stack.cross(ring, @roles[ring]) }
+  for ring in around_pole { stack.cross(ring, @layers.roles[ring]) }
   for crossing in crossings {
     if crossing.latitude < north and stack.is_land() {
       runs.push(Run { south: crossing.latitude, north })
     }
 
     north = crossing.latitude
-    stack.cross(crossing.ring, @roles[crossing.ring])
+    stack.cross(crossing.ring, @layers.roles[crossing.ring])
   }
 
   if north > -quarter_turn and stack.is_land() { runs.push(Run { south: -quarter_turn, north }) }

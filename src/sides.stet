@@ -3,11 +3,10 @@
 // Each side is followed by a path that's infinitely close to the edge, and nothing is rounded. So
 // no sliver is too thin to be found, and edges that run together have nothing between them.
 import ./edges { Edge }
-import ./extents { Tree }
 import ./globe { Longitude, Place, quarter_turn }
+import ./layers { Layers }
 import ./loops { Loop }
-import ./rings { Ring }
-import ./stacks { Role, Stack }
+import ./stacks { Stack }
 
 // How far along an edge a point is, from its west end.
 pub data Share { part: Int, whole: Int } where 0 <= part <= whole and whole > 0
@@ -88,18 +87,6 @@ fn Path.crossing(self, other: Edge) -> Share? {
   if 0 < part < whole { Share { part, whole } } else { none }
 }
 
-// The rings, arranged for following their edges.
-pub type Layers { roles: List<Role>, loops: List<Loop>, tree: Tree }
-
-pub fn Layers.new(rings: [Ring]) -> Layers {
-  found = List.filled_by(rings.size, at => Loop.new(rings[at].corners, at))
-  Layers {
-    roles: stacks.roles_of(rings),
-    tree: Tree.by_place(found.map(it => it.extent)),
-    loops: found,
-  }
-}
-
 data Crossing { at: Share, side: Size, ring: Size }
 
 fn Path.starts_within(self, ring: Loop) -> Bool {
@@ -112,15 +99,15 @@ fn Path.starts_within(self, ring: Loop) -> Bool {
 
 // Splits an edge wherever another crosses it or meets it. Visits each piece, from the west end,
 // with the rings on its left and on its right. An edge along a pole has only one side.
-pub fn Layers.each_piece(self, edge: Edge, visit: fn(Share, Share, [Stack])) {
+pub fn each_piece(layers: Layers, edge: Edge, visit: fn(Share, Share, [Stack])) {
   (paths, reach) = (paths_beside(edge), edge.extent())
   var sides = List.filled(paths.size, Stack {}), crossings = List<Crossing>()
-  @tree.each_meeting(reach, ring => {
+  layers.each_ring_near(reach, ring => {
     for side, path in paths {
-      if path.starts_within(@loops[ring]) { sides[side].cross(ring, @roles[ring]) }
+      if path.starts_within(layers.loops[ring]) { sides[side].cross(ring, layers.roles[ring]) }
     }
 
-    @loops[ring].each_edge_near(reach, other => {
+    layers.loops[ring].each_edge_near(reach, other => {
       for side, path in paths {
         if path.crossing(other) is some(at) { crossings.push(Crossing { at, side, ring }) }
       }
@@ -136,7 +123,7 @@ pub fn Layers.each_piece(self, edge: Edge, visit: fn(Share, Share, [Stack])) {
       from = crossing.at
     }
 
-    sides[crossing.side].cross(crossing.ring, @roles[crossing.ring])
+    sides[crossing.side].cross(crossing.ring, layers.roles[crossing.ring])
   }
 
   visit(from, Share { part: 1, whole: 1 }, sides)

@@ -2,13 +2,14 @@ import ./globe { degree }
 import ./helpers { GridRing, box, cap, place, rings_of }
 import ./outlines
 import ./region { Region }
+import ./rings { Ring }
 
 // Returns the pieces of the first ring's first edge: their ends, and the holes on each side.
 fn first_edge(text: Str) -> List<((Place, Place), List<List<Size>>)> {
   rings = outlines.parse(text)
   edge = edges.of(rings)[0]
   var pieces = List<((Place, Place), List<List<Size>>)>()
-  Layers.new(rings).each_piece(edge, (from, to, sides) => {
+  each_piece(Layers.new(rings), edge, (from, to, sides) => {
     holes = sides.map(side => side.holes.map(hole => hole.ring))
     pieces.push(((place_along(edge, from), place_along(edge, to)), holes))
   })
@@ -67,7 +68,7 @@ test "each side of each piece has the rings that hold the places beside it" (
       else => copy [1.0, -1.0][..]
     }
 
-    layers.each_piece(edge, (from, to, sides) => {
+    each_piece(layers, edge, (from, to, sides) => {
       (start, end) = (F64(from.part) / F64(from.whole), F64(to.part) / F64(to.whole))
       expect start < end and sides.size == hands.size
 

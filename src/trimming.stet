@@ -1,8 +1,9 @@
 // What remains of the editor's rings, once her holes have erased what they cover.
 import ./edges { Edge }
 import ./globe { Place }
+import ./layers { Layers }
 import ./rings { Ring, corner_after, has_no_hole }
-import ./sides { Layers, Share }
+import ./sides { Share }
 import ./stacks { Stack }
 
 // A line that begins along one ring, and may go on along others. Its last corner doesn't join its
@@ -34,7 +35,7 @@ fn hole_outside_box(stack: Stack, rings: [Ring]) -> Size? {
 // Notes what's beside the edge that leaves `corner`.
 fn trace_edge(rings: [Ring], layers: Layers, edge: Edge, corner: Place, edit traces: [Trace]) {
   var parts = List<(Share, Share)>()
-  layers.each_piece(edge, (from, to, stacks) => {
+  sides.each_piece(layers, edge, (from, to, stacks) => {
     for stack in stacks {
       stack.each_deciding_ring(ring => traces[ring].decides = true)
       if stack.eraser_of(edge.ring) is not none { traces[edge.ring].is_trimmed = true }
@@ -142,7 +143,7 @@ fn mark_land_beside(layers: Layers, edge: Edge, edit is_kept: [Bool]) {
   // Every patch is beside some edge that has width, so the others needn't be followed.
   if edge.span.width == 0 { return }
 
-  layers.each_piece(edge, (_, _, stacks) => {
+  sides.each_piece(layers, edge, (_, _, stacks) => {
     for stack in stacks {
       for outline in stack.outlines {
         if stack.eraser_of(outline) is none { is_kept[outline] = true }
