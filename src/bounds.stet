@@ -1,10 +1,11 @@
 // The box that --within gives, and how it erases the land outside it.
+import ./extents { Extent }
 import ./globe { Latitude, Longitude, Place, full_turn, half_turn, quarter_turn }
-import ./poles
-import ./rings { Ring, offset_after }
+import ./rings { Ring }
 import ./span { Span, eastward }
 import ./trimming
 
+// Unlike an Extent, it leaves out its sides, since a ring that only touches it has no land there.
 pub data Bounds { span: Span, south: Latitude, north: Latitude }
 
 pub table Problem  | message: Str {
@@ -37,40 +38,24 @@ pub fn parse(text: Str) -> Bounds {
   Bounds { span: Span { west: globe.meridian(west), width }, south, north }
 }
 
-// Returns bounds that have the ring's edges, and all that it holds.
-fn around(ring: Ring) -> Bounds {
-  start = ring.corners[0]
-  var south = start.latitude, north = start.latitude, turned = 0, least = 0, most = 0
-  for at, corner in ring.corners {
-    turned += offset_after(ring.corners, at)
-    (least, most) = (min(least, turned), max(most, turned))
-    (south, north) = (min(south, corner.latitude), max(north, corner.latitude))
-  }
-
-  if poles.held_by(ring.corners) is some(pole) {
-    (south, north) = (min(south, pole), max(north, pole))
-  }
-
-  span = Span { west: globe.meridian(start.longitude + least), width: min(most - least, full_turn) }
-  Bounds { span, south, north }
-}
-
 fn Bounds.has(self, place: Place) -> Bool {
   @south < place.latitude < @north and 0 < eastward(@span.west, place.longitude) < @span.width
 }
 
-fn Bounds.covers(self, other: Bounds) -> Bool {
-  @south <= other.south
-    and other.north <= @north
-    and (@span.circles_globe()
-      or eastward(@span.west, other.span.west) + other.span.width <= @span.width)
+// A ring that runs along the box's sides from within loses nothing, so it's still covered.
+fn Bounds.covers(self, extent: Extent) -> Bool {
+  other = extent.span()
+  @south <= extent.south
+    and extent.north <= @north
+    and (@span.circles_globe() or eastward(@span.west, other.west) + other.width <= @span.width)
 }
 
-fn Bounds.overlaps(self, other: Bounds) -> Bool {
-  @south < other.north
-    and other.south < @north
-    and (eastward(@span.west, other.span.west) < @span.width
-      or eastward(other.span.west, @span.west) < other.span.width)
+fn Bounds.overlaps(self, extent: Extent) -> Bool {
+  other = extent.span()
+  @south < extent.north
+    and extent.south < @north
+    and (eastward(@span.west, other.west) < @span.width
+      or eastward(other.west, @span.west) < other.width)
 }
 
 fn hole(west: Longitude, east: Longitude, south: Latitude, north: Latitude) -> Ring {
@@ -126,12 +111,12 @@ fn Bounds.holes_across(self, land: Span) -> List<Ring> {
 
 // Returns false only if the ring holds nothing in the box. The quick tests come first.
 fn Bounds.is_reached_by(self, ring: Ring) -> Bool {
-  extent = around(ring)
+  extent = Extent.of_ring(ring.corners)
   if @covers(extent) { return true }
   if not @overlaps(extent) { return false }
   if ring.corners.any(corner => @has(corner)) { return true }
 
-  alone = [Ring { corners: ring.corners }] + @holes_across(extent.span)
+  alone = [Ring { corners: ring.corners }] + @holes_across(extent.span())
   not trimming.remains(alone).rings.is_empty()
 }
 
@@ -139,10 +124,10 @@ fn Bounds.is_reached_by(self, ring: Ring) -> Bool {
 // so the rings inside it count exactly as they would by themselves.
 pub fn Bounds.trim(self, take rings: List<Ring>) -> List<Ring> {
   rings.retain(ring => @is_reached_by(ring))
-  extents = rings.filter_map(ring => if ring.is_hole { none } else { around(ring) })
+  extents = rings.filter_map(ring => if ring.is_hole { none } else { Extent.of_ring(ring.corners) })
   if extents.all(extent => @covers(extent)) { return rings }
 
   // A margin covers an edge that runs along either end of the land's span.
-  land = span.around(extents.map(extent => extent.span))
+  land = span.around(extents.map(extent => extent.span()))
   rings + @holes_across(Span { west: land.meridian_at(-1), width: land.width + 2 })
 }

@@ -1,17 +1,36 @@
 // Ranges of latitude and longitude, and a tree that finds those near a place without trying them
 // all.
-import ./globe { Latitude, full_turn }
+import ./globe { Latitude, Place, full_turn }
+import ./poles
+import ./rings { unwound_longitudes }
+import ./span { Span }
 
-// It includes its sides. The longitudes may be any number of turns past the date line.
+// How far something reaches. It includes its sides, so that a search misses nothing that only
+// touches it. The longitudes may be any number of turns past the date line.
 pub data Extent { west: Int, east: Int, south: Latitude, north: Latitude }
 
 pub fn Extent.at(latitude: Latitude, longitude: Int) -> Extent {
   Extent { west: longitude, east: longitude, south: latitude, north: latitude }
 }
 
+// Returns the extent of a ring's edges, and of all that it holds.
+pub fn Extent.of_ring(corners: [Place]) -> Extent {
+  longitudes = unwound_longitudes(corners)
+  var extent = Extent.at(poles.held_by(corners) else corners[0].latitude, longitudes[corners.size])
+  for at, corner in corners {
+    extent = extent.joined(Extent.at(corner.latitude, longitudes[at]))
+  }
+
+  extent
+}
+
 fn Extent.width(self) -> Int { @east - @west }
 
 fn Extent.height(self) -> Int { @north - @south }
+
+pub fn Extent.span(self) -> Span {
+  Span { west: globe.meridian(@west), width: min(@width(), full_turn) }
+}
 
 pub fn Extent.has_meridian(self, longitude: Int) -> Bool {
   (longitude - @west).floor_mod(full_turn) <= @width()

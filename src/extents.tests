@@ -1,4 +1,16 @@
 import ./globe { degree }
+import ./helpers { place }
+
+test "a ring's extent goes on past the date line, and up to a pole that it holds" {
+  across = Extent.of_ring([place(5.0, -170.0), place(-5.0, 170.0), place(9.0, 180.0)])
+  expect across
+    == Extent { west: -190 * degree, east: -170 * degree, south: -5 * degree, north: 9 * degree }
+  expect across.span() == Span { west: 170 * degree, width: 20 * degree }
+
+  polar = Extent.of_ring([place(60.0, 0.0), place(70.0, 120.0), place(60.0, -120.0)])
+  expect polar == Extent { west: 0, east: full_turn, south: 60 * degree, north: 90 * degree }
+  expect polar.span().circles_globe()
+}
 
 // On a coarse grid, so that extents often touch, and may be past the date line.
 type Column = Int where -12 <= it <= 12

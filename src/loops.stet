@@ -3,7 +3,7 @@ import ./edges { Edge }
 import ./extents { Extent, Group, Tree }
 import ./globe { Longitude, Place, full_turn, quarter_turn }
 import ./poles
-import ./rings { corner_after }
+import ./rings { corner_after, unwound_longitudes }
 
 // A chain is some edges in a row. It's quicker to try this many than to search among them.
 const edges_per_chain = 8
@@ -17,28 +17,24 @@ pub type Loop {
 }
 
 pub fn Loop.new(corners: [Place], ring: Size) -> Loop {
+  longitudes = unwound_longitudes(corners)
   var all = List<Edge>(), chains = List<Extent>(), joints = List<Int>()
-  var longitude: Int = corners[0].longitude
   for at, from in corners {
     if at % edges_per_chain == 0 {
-      joints.push(longitude)
-      chains.push(Extent.at(from.latitude, longitude))
+      joints.push(longitudes[at])
+      chains.push(Extent.at(from.latitude, longitudes[at]))
     }
 
     to = corner_after(corners, at)
     all.push(Edge.between(from, to, ring))
-    longitude += globe.offset(from.longitude, to.longitude)
     edit chain = chains[at / edges_per_chain]
-    chain = chain.joined(Extent.at(to.latitude, longitude))
+    chain = chain.joined(Extent.at(to.latitude, longitudes[at + 1]))
   }
 
-  joints.push(longitude)
-  pole = poles.held_by(corners)
-  var extent = Extent.at(pole else corners[0].latitude, longitude)
-  for chain in chains { extent = extent.joined(chain) }
+  joints.push(longitudes[corners.size])
   Loop {
-    extent,
-    holds_north_pole: pole == quarter_turn,
+    extent: Extent.of_ring(corners),
+    holds_north_pole: poles.held_by(corners) == quarter_turn,
     edges: all,
     joints,
     chains: Tree.in_order(chains),

@@ -23,3 +23,14 @@ pub fn corner_after<T: Copy>(corners: [T], at: Int) -> T { corners[(at + 1) % co
 pub fn offset_after(corners: [Place], at: Int) -> Int {
   globe.offset(corners[at].longitude, corner_after(corners, at).longitude)
 }
+
+// Returns each corner's longitude with no jump at the date line, and then the first's once more.
+// That ends whole turns from where it began if the ring goes round the globe.
+pub fn unwound_longitudes(corners: [Place]) -> List<Int> {
+  var longitudes = List.filled(corners.size + 1, Int(corners[0].longitude))
+  for at in 0..corners.size {
+    longitudes[at + 1] = longitudes[at] + offset_after(corners, at)
+  }
+
+  longitudes
+}
