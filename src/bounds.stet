@@ -1,9 +1,9 @@
 // The box that --within gives, and how it erases the land outside it.
 import ./extents { Extent }
 import ./globe { Latitude, Longitude, Place, full_turn, half_turn, quarter_turn }
+import ./overlaps
 import ./rings { Ring }
 import ./span { Span, eastward }
-import ./trimming
 
 // Unlike an Extent, it leaves out its sides, since a ring that only touches it has no land there.
 pub data Bounds { span: Span, south: Latitude, north: Latitude }
@@ -58,22 +58,23 @@ fn Bounds.overlaps(self, extent: Extent) -> Bool {
       or eastward(other.west, @span.west) < other.width)
 }
 
-fn hole(west: Longitude, east: Longitude, south: Latitude, north: Latitude) -> Ring {
+fn rectangle(west: Longitude, east: Longitude, south: Latitude, north: Latitude) -> List<Place> {
   corners: List<(Latitude, Longitude)> = [
     (south, west),
     (south, east),
     (north, east),
     (north, west),
   ]
-  Ring {
-    is_hole: true,
-    is_outside_box: true,
-    corners: corners.map(((latitude, longitude)) => Place { latitude, longitude }),
-  }
+  corners.map(((latitude, longitude)) => Place { latitude, longitude })
 }
 
-// Returns the distances from the box's west side at which one hole ends and the next begins. They
-// leave no hole as wide as half a turn, and put no needless corner on a narrower box's sides.
+fn hole(west: Longitude, east: Longitude, south: Latitude, north: Latitude) -> Ring {
+  Ring { is_hole: true, is_outside_box: true, corners: rectangle(west, east, south, north) }
+}
+
+// Returns the distances from the box's west side at which one rectangle ends and the next begins,
+// within the box and then on round the globe. They leave none as wide as half a turn, and put no
+// needless corner on a narrower box's sides.
 fn Bounds.joints(self) -> List<Int> {
   var joints = List<Int>()
   for (from, width) in [(0, @span.width), (@span.width, full_turn - @span.width)] {
@@ -82,6 +83,14 @@ fn Bounds.joints(self) -> List<Int> {
   }
 
   joints
+}
+
+// Returns the corners of rings that between them hold just the box.
+fn Bounds.rectangles(self) -> List<List<Place>> {
+  meridians = @joints().filter(joint => joint <= @span.width).map(joint => @span.meridian_at(joint))
+  List.filled_by(meridians.size - 1, at => {
+    rectangle(meridians[at], meridians[at + 1], @south, @north)
+  })
 }
 
 // Returns holes that cover all of these longitudes but the box. Holes that went round the globe
@@ -116,8 +125,8 @@ fn Bounds.is_reached_by(self, ring: Ring) -> Bool {
   if not @overlaps(extent) { return false }
   if ring.corners.any(corner => @has(corner)) { return true }
 
-  alone = [Ring { corners: ring.corners }] + @holes_across(extent.span())
-  not trimming.remains(alone).rings.is_empty()
+  // A ring along one meridian has no area to share, but by now it's known to meet the box.
+  extent.span().width == 0 or overlaps.shares_area(ring.corners, @rectangles())
 }
 
 // Returns rings that hold just the land that's in the box. If it cuts no outline it adds no hole,

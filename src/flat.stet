@@ -1,9 +1,9 @@
 // Puts a ring that's drawn on a flat chart of longitude and latitude, as GeoJSON's are, on the
 // globe.
 import ./globe { Latitude, Place, degree, full_turn, half_turn, quarter_turn }
+import ./overlaps
 import ./poles
-import ./rings { Ring, corner_after, offset_after }
-import ./trimming
+import ./rings { corner_after, offset_after }
 
 // On the chart, 180 and -180 are a whole turn apart.
 pub type ChartLongitude = Int where -full_turn <= it <= full_turn
@@ -100,8 +100,11 @@ pub fn rings_of(positions: [Position]) -> List<List<Place>> {
   [on_globe(positions)]
 }
 
-// A hole is only kept, or its outline dropped, if it erases some land.
-fn overlap(one: [Place], other: [Place]) -> Bool {
-  outline = Ring { corners: one }
-  trimming.remains([outline, Ring { is_hole: true, corners: other }]).rings != [outline]
+// A western part with no area is a spike, which overlaps wherever it runs into the other part.
+fn overlap(western: [Place], eastern: [Place]) -> Bool {
+  if overlaps.has_area(western) {
+    overlaps.shares_area(western, [eastern])
+  } else {
+    overlaps.runs_into(western, eastern)
+  }
 }

@@ -1,6 +1,7 @@
 import ./helpers { place }
 import ./outlines
 import ./region { Region }
+import ./rings { Ring }
 import ./span
 
 fn chart(corners: [(Int, Int)]) -> List<Position> {
@@ -38,6 +39,12 @@ test "a ring may hold a hemisphere, more than one, or the whole globe" {
 test "a ring that's wider than the globe holds its overlap with itself" {
   band = chart([(-190, 0), (-60, 0), (60, 0), (190, 0), (190, 9), (60, 9), (-60, 9), (-190, 9)])
   expect region_of(band).contains(place(5.0, each(0.0, 165.0, 175.0, 180.0, -175.0, -165.0)))
+}
+
+test "a spike is split off only if it comes round the globe onto its own land" {
+  (tip_latitude, count) = each((5, 2), (40, 1))
+  spike = chart([(175, 5), (60, 5), (-60, 5), (-200, tip_latitude), (-60, 5), (60, 5), (175, 5)])
+  expect rings_of(spike + chart([(175, 0), (190, 0), (190, 9), (175, 9)])).size == count
 }
 
 // The plain rule, with a line that goes east where the program's goes north.

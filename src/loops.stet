@@ -11,7 +11,7 @@ const edges_per_chain = 8
 pub type Loop {
   pub readonly extent: Extent,  // of its edges, and of all that it holds
   pub readonly holds_north_pole: Bool,
-  edges: List<Edge>,
+  pub readonly edges: List<Edge>,  // in order, from the first corner
   joints: List<Int>,  // the longitudes where chains begin and end, with no jump at the date line
   chains: Tree,
 }
