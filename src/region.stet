@@ -3,13 +3,14 @@
 // A place is within a ring if the ring is crossed an odd number of times on the way to it from the
 // north pole, or an even number if the ring holds that pole. It's in the region if it's within an
 // outline, and within no hole that erases that outline.
+import ./coasts { Coast }
 import ./edges { Edge }
 import ./globe { Latitude, Longitude, Place, quarter_turn }
 import ./layers { Layers }
 import ./rings { Ring, has_no_hole }
 import ./span { Span }
 import ./stacks { Stack }
-import ./trimming { Coast }
+import ./trimming
 
 pub type Region {
   layers: Layers,                    // for finding a place

@@ -1,12 +1,12 @@
 // All that's worked out about a region once, before any projection is tried.
 import vectors { Vec3 }
 import ./charts { Spread }
+import ./coasts { Coast }
 import ./edges { Edge }
 import ./globe { Latitude, Longitude, Place, degree, half_turn, quarter_turn }
 import ./region { Region, has_no_stripe, has_no_stripe_along }
 import ./rings { Ring, has_no_hole }
 import ./samples { Sample }
-import ./trimming { Coast }
 
 pub type Survey {
   pub readonly region: Region,

@@ -1,24 +1,13 @@
 // What remains of the editor's rings, once her holes have erased what they cover.
+import ./coasts { Coast, Shore, Shoreline, joined, whole_coast }
 import ./edges { Edge }
-import ./globe { Place }
 import ./layers { Layers }
-import ./rings { Ring, corner_after, has_no_hole }
-import ./sides { Share }
+import ./rings { Ring, has_no_hole }
+import ./sides
 import ./stacks { Stack }
-
-// A line that begins along one ring, and may go on along others. Its last corner doesn't join its
-// first.
-pub data Coast { ring: Size, corners: List<Place> }
 
 // The rings hold the same places as those that were given. The coasts go all round those places.
 pub data Remains { rings: List<Ring>, coasts: List<Coast> }
-
-fn whole_coast(ring: Ring, number: Size) -> Coast {
-  Coast { ring: number, corners: ring.corners + [ring.corners[0]] }
-}
-
-// A part of an edge that has land beside it.
-data Shore { ring: Size, from: Place, to: Place }
 
 // What's been seen of one ring, beside all the edges.
 data Trace {
@@ -27,84 +16,52 @@ data Trace {
   shores: List<Shore> = [],
 }
 
+// Marks the rings that make the places beside a piece of an edge land, or that erase their land.
+fn mark_deciding_rings(beside: [Stack], edit traces: [Trace]) {
+  for stack in beside {
+    stack.each_deciding_ring(ring => traces[ring].decides = true)
+  }
+}
+
 fn hole_outside_box(stack: Stack, rings: [Ring]) -> Size? {
   number = (try stack.holes.last()).ring
   if rings[number].is_outside_box { number } else { none }
 }
 
-// Notes what's beside the edge that leaves `corner`.
-fn trace_edge(rings: [Ring], layers: Layers, edge: Edge, corner: Place, edit traces: [Trace]) {
-  var parts = List<(Share, Share)>()
-  sides.each_piece(layers, edge, (from, to, stacks) => {
-    for stack in stacks {
-      stack.each_deciding_ring(ring => traces[ring].decides = true)
-      if stack.eraser_of(edge.ring) is not none { traces[edge.ring].is_trimmed = true }
-    }
+// Marks the box's holes that cover both sides of a piece of an outline. They may erase no land, but
+// they're needed to cut off a spike that leaves the box.
+fn mark_spike_cutters(beside: [Stack], rings: [Ring], edit traces: [Trace]) {
+  if beside.any(stack => hole_outside_box(stack, rings) is none) { return }
 
-    // The box cuts off a spike that leaves it, even if there's no land to erase.
-    if not rings[edge.ring].is_hole
-        and stacks.all(stack => hole_outside_box(stack, rings) is not none) {
-      for stack in stacks {
-        if hole_outside_box(stack, rings) is some(hole) { traces[hole].decides = true }
-      }
-    }
-
-    if not stacks.any(stack => stack.is_land()) { return }
-    if edit parts.last() is some(part) and part.1 == from {
-      part.1 = to
-    } else {
-      parts.push((from, to))
-    }
-  })
-
-  if edge.west_end() != corner { parts = parts.reversed().map(((west, east)) => (east, west)) }
-  for (from, to) in parts {
-    traces[edge.ring].shores.push(Shore {
-      ring: edge.ring,
-      from: sides.place_along(edge, from),
-      to: sides.place_along(edge, to),
-    })
+  for stack in beside {
+    if hole_outside_box(stack, rings) is some(hole) { traces[hole].decides = true }
   }
 }
 
-// The rings divide the globe into patches, and each patch is beside some edge. So this sees them
-// all.
+fn is_beside_eraser(outline: Size, beside: [Stack]) -> Bool {
+  beside.any(stack => stack.eraser_of(outline) is not none)
+}
+
+// The rings divide the globe into patches, and each patch is beside some edge, so this sees them
+// all. Following an edge is the slow part, so it's done once for all that a Trace holds.
 fn traces_of(rings: [Ring]) -> List<Trace> {
   layers = Layers.new(rings)
   var traces = List.filled(rings.size, Trace {})
   for number, ring in rings {
-    for at, corner in ring.corners {
-      edge = Edge.between(corner, corner_after(ring.corners, at), number)
-      trace_edge(rings, layers, edge, corner, edit traces)
+    for at, edge in layers.loops[number].edges {
+      var shoreline = Shoreline {}
+      sides.each_piece(layers, edge, (from, to, beside) => {
+        mark_deciding_rings(beside, edit traces)
+        if not ring.is_hole { mark_spike_cutters(beside, rings, edit traces) }
+        if is_beside_eraser(number, beside) { traces[number].is_trimmed = true }
+        if beside.any(stack => stack.is_land()) { shoreline.add(from, to) }
+      })
+
+      shoreline.each_shore(edge, ring.corners[at], shore => traces[number].shores.push(shore))
     }
   }
 
   traces
-}
-
-// Joins shores end to end, so that an island has one coast whichever rings it was cut from.
-fn joined(shores: [Shore]) -> List<Coast> {
-  var ending_at = Map<Place, List<Size>>()
-  for number, shore in shores {
-    for end in [shore.from, shore.to] { ending_at.get_or_insert(end, []).push(number) }
-  }
-
-  var coasts = List<Coast>(), is_joined = List.filled(shores.size, false)
-  for number, first in shores {
-    if replace(edit is_joined[number], true) { continue }
-
-    var here = first.to, corners: List<Place> = [first.from, first.to]
-    while ending_at.get_or_insert(here, []).pop() is some(next) {
-      if replace(edit is_joined[next], true) { continue }
-
-      here = if shores[next].from == here { shores[next].to } else { shores[next].from }
-      corners.push(here)
-    }
-
-    coasts.push(Coast { ring: first.ring, corners })
-  }
-
-  coasts
 }
 
 pub fn remains(rings: [Ring]) -> Remains {

@@ -1,4 +1,4 @@
-import ./globe { Longitude }
+import ./globe { Longitude, Place }
 import ./helpers { GridPolygon, GridRing, box, place }
 import ./outlines
 import ./region { Region }
@@ -36,27 +36,6 @@ test "land that holes leave in the middle of an outline remains, though none of 
   [coast] = coasts_of(framed_island()) else panic("it isn't one island")
   expect coast.has(place(3.0, 3.0)) and coast.has(place(6.0, 6.0))
   expect coast.all(it => [it.latitude, it.longitude].all(angle => 3_000_000 <= angle <= 6_000_000))
-}
-
-// Few places, so that shores often meet, fork and repeat.
-type Spot = Int where 0 <= it <= 5
-
-fn spots(one: Place, other: Place) -> (Int, Int) {
-  (min(one.longitude, other.longitude), max(one.longitude, other.longitude))
-}
-
-test "joining keeps each shore once" (ends: List<(Spot, Spot)>) {
-  shores = ends.map(((from, to)) => Shore {
-    ring: 0,
-    from: Place { latitude: 0, longitude: from },
-    to: Place { latitude: 0, longitude: to },
-  })
-
-  found = joined(shores).flat_map(coast => {
-    List.filled_by(coast.corners.size - 1, at => spots(coast.corners[at], coast.corners[at + 1]))
-  })
-
-  expect found.sorted() == shores.map(it => spots(it.from, it.to)).sorted()
 }
 
 test "overlapping polygons that their own holes erase leave nothing" {
