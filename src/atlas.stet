@@ -10,6 +10,7 @@ import ./rounding { Rounding }
 import ./scores { Favor }
 import ./survey { Survey }
 import ./tints { Scale }
+import ./trimming
 
 // `square` is the side of a checker square, as an angle.
 pub data Style { square: Int, scale: Scale }
@@ -64,8 +65,14 @@ pub fn Atlas.new(take survey: Survey, favor: Favor, rounding: Rounding? = none) 
 
 // No map that's cut open along a meridian and is called whole has a stripe in the coasts that
 // remain. Where there's no hole, it has none in the editor's own outlines.
-pub proof fn whole_maps_have_no_stripe(rings: [Ring], favor: Favor, rounding: Rounding?) {
-  claim if survey.of(rings) returns some(surveyed)
+pub proof fn whole_maps_have_no_stripe(
+  rings: [Ring],
+  box_holes: Size,
+  favor: Favor,
+  rounding: Rounding?,
+) {
+  claim if trimming.remains(rings, box_holes) returns land
+      and survey.of(land) returns some(surveyed)
       and Atlas.new(surveyed, favor, rounding) returns atlas {
     every entry in atlas.entries {
       if entry.verdict is :whole(_) and entry.chart.projection.has_seam {
@@ -74,6 +81,8 @@ pub proof fn whole_maps_have_no_stripe(rings: [Ring], favor: Favor, rounding: Ro
       }
     }
   }
+
+  region.coasts_follow_outlines(rings, box_holes)
 }
 
 // A chart that can't show the whole region has no close-up, so it always shows the globe.

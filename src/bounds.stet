@@ -69,7 +69,7 @@ fn rectangle(west: Longitude, east: Longitude, south: Latitude, north: Latitude)
 }
 
 fn hole(west: Longitude, east: Longitude, south: Latitude, north: Latitude) -> Ring {
-  Ring { is_hole: true, is_outside_box: true, corners: rectangle(west, east, south, north) }
+  Ring { is_hole: true, corners: rectangle(west, east, south, north) }
 }
 
 // Returns the distances from the box's west side at which one rectangle ends and the next begins,
@@ -129,14 +129,19 @@ fn Bounds.is_reached_by(self, ring: Ring) -> Bool {
   extent.span().width == 0 or overlaps.shares_area(ring.corners, @rectangles())
 }
 
-// Returns rings that hold just the land that's in the box. If it cuts no outline it adds no hole,
-// so the rings inside it count exactly as they would by themselves.
-pub fn Bounds.trim(self, take rings: List<Ring>) -> List<Ring> {
+// Rings that hold just the land that's in a box. The last `box_holes` of them are holes that the
+// box added.
+pub data Boxed { rings: List<Ring>, box_holes: Size = 0 }
+
+// If the box cuts no outline it adds no hole, so the rings inside it count exactly as they would by
+// themselves.
+pub fn Bounds.trim(self, take rings: List<Ring>) -> Boxed {
   rings.retain(ring => @is_reached_by(ring))
   extents = rings.filter_map(ring => if ring.is_hole { none } else { Extent.of_ring(ring.corners) })
-  if extents.all(extent => @covers(extent)) { return rings }
+  if extents.all(extent => @covers(extent)) { return Boxed { rings } }
 
   // A margin covers an edge that runs along either end of the land's span.
   land = span.around(extents.map(extent => extent.span()))
-  rings + @holes_across(Span { west: land.meridian_at(-1), width: land.width + 2 })
+  holes = @holes_across(Span { west: land.meridian_at(-1), width: land.width + 2 })
+  Boxed { box_holes: holes.size, rings: rings + holes }
 }

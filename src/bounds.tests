@@ -1,8 +1,9 @@
 import ./globe { degree }
-import ./helpers { GridPolygon, GridRing, box, cap, place, survey_of }
+import ./helpers { GridPolygon, GridRing, box, cap, place, region_from }
 import ./outlines
 import ./region { Region }
 import ./survey
+import ./trimming { Remains }
 
 test "a box runs east from its west side" {
   expect parse("-10,35,30, 60.5") == Bounds {
@@ -31,13 +32,18 @@ test "a box that cuts nothing leaves just the rings inside it, even those that t
   touching = box(10.0, 20.0, 170.0, 190.0) + box(0.0, 10.0, 190.0, 200.0)
   past_corner = "outline\n5 160\n20 160\n20 175\n"
   rings = outlines.parse(touching + inside + past_corner + cap(-60.0))
-  expect parse("170,0,-170,10").trim(rings) == outlines.parse(inside)
-  expect parse("-180,-90,180,90").trim(rings) == rings
+  expect parse("170,0,-170,10").trim(rings) == Boxed { rings: outlines.parse(inside) }
+  expect parse("-180,-90,180,90").trim(rings) == Boxed { rings }
+}
+
+fn remains_within(within: Bounds, rings: [Ring]) -> Remains {
+  boxed = within.trim(rings)
+  trimming.remains(boxed.rings, boxed.box_holes)
 }
 
 test "a box keeps land that has no corner in it, and a pole only if it reaches it" {
   for north in [80, 90] {
-    trimmed = parse("-180,70,180,{north}").trim(outlines.parse(cap(60.0)))
+    trimmed = remains_within(parse("-180,70,180,{north}"), outlines.parse(cap(60.0)))
     found = survey.of(trimmed) else panic("no land is left")
     expect found.reaches_pole(quarter_turn) == (north == 90)
     expect found.region.runs_along(0) == [region.Run { south: 70 * degree, north: north * degree }]
@@ -47,7 +53,7 @@ test "a box keeps land that has no corner in it, and a pole only if it reaches i
 test "a spike with no width has no say outside the box, though the box erases no land" {
   tip = each("0 170", "80 10", "80 170")
   rings = outlines.parse("outline\n0 0\n0 10\n{tip}\n0 10\n10 10\n10 0")
-  found = Region.new(parse("-5,-5,50,50").trim(rings))
+  found = Region.new(remains_within(parse("-5,-5,50,50"), rings))
   expect found.span == Span { west: 0, width: 10 * degree }
   expect found.coasts.all(coast => coast.corners.all(corner => corner.latitude <= 10 * degree))
 }
@@ -67,7 +73,7 @@ fn expect_land_within(grid: GridBounds, rings: [Ring]) {
   if south == north or west == east or (west, east) == (180.0, -180.0) { return }
 
   within = parse("{west},{south},{east},{north}")
-  (whole, trimmed) = (Region.new(rings), Region.new(within.trim(rings)))
+  (whole, trimmed) = (region_from(rings), Region.new(remains_within(within, rings)))
   for here in helpers.scattered_places(1000) {
     (latitude, longitude) = (globe.degrees(here.latitude), globe.degrees(here.longitude))
     is_between = if west < east {
@@ -107,7 +113,7 @@ test "land that's cut on every side has the box's own span and coast" (grid: Gri
 
   within = parse("{west},{south},{east},{north}")
   world = outlines.parse(box(-90.0, 90.0, -180.0, 0.0) + box(-90.0, 90.0, 0.0, 180.0))
-  found = Region.new(within.trim(world))
+  found = Region.new(remains_within(within, world))
   expect found.span == within.span
   for coast in found.coasts {
     expect coast.corners.all(corner => within.south <= corner.latitude <= within.north)

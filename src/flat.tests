@@ -1,4 +1,4 @@
-import ./helpers { place }
+import ./helpers { place, region_from }
 import ./outlines
 import ./region { Region }
 import ./rings { Ring }
@@ -9,7 +9,7 @@ fn chart(corners: [(Int, Int)]) -> List<Position> {
 }
 
 fn region_of(positions: [Position]) -> Region {
-  Region.new(rings_of(positions).map(corners => Ring { corners }))
+  region_from(rings_of(positions).map(corners => Ring { corners }))
 }
 
 fn typed(positions: [Position]) -> List<List<Place>> {

@@ -4,6 +4,7 @@ import ./outlines
 import ./region { Region }
 import ./rings { Ring }
 import ./survey { Survey }
+import ./trimming { remains }
 
 pub fn place(latitude: F64, longitude: F64) -> Place {
   Place {
@@ -25,7 +26,12 @@ pub fn cap(latitude: F64, kind: Str = "outline") -> Text {
   "{kind}\n{latitude} 0\n{latitude} 120\n{latitude} -120\n"
 }
 
-pub fn region_of(text: Str) -> Region { Region.new(outlines.parse(text)) }
+pub fn region_from(rings: [Ring]) -> Region { Region.new(remains(rings)) }
+
+pub fn region_of(text: Str) -> Region { region_from(outlines.parse(text)) }
+
+// Returns what the ring holds, even if it's a hole.
+pub fn region_within(ring: Ring) -> Region { region_from([Ring { corners: ring.corners }]) }
 
 // A corner on a coarse grid, so that generated rings often touch, overlap and reach a pole.
 pub data GridCorner { row: Row, column: Column }
@@ -44,8 +50,10 @@ pub fn rings_of(first: GridRing, rest: [GridRing], turn: Int = 0) -> List<Ring> 
   })
 }
 
+pub fn survey_from(rings: [Ring]) -> Survey? { survey.of(remains(rings)) }
+
 pub fn survey_of(text: Str) -> Survey {
-  survey.of(outlines.parse(text)) else panic("the region has no area")
+  survey_from(outlines.parse(text)) else panic("the region has no area")
 }
 
 pub data GridPolygon { outline: GridRing, holes: List<GridRing> }

@@ -76,16 +76,15 @@ fn parse_survey(name: Str, bytes: [u8], choice: Choice, within: Bounds?) -> Surv
     fail Failure.bad_input("{name}: there's no land, since {reason}")
   }
 
-  // This comes before the box, so that an outline with no land can't make that cut anything.
-  land = trimming.with_land(rings)
-  if within is some(box) {
-    return survey.of(box.trim(land))
-      else fail Failure.bad_input("{name}: no land is left within the box")
-  }
+  survey.of(trimming.land_of(rings, within)) else {
+    reason = if within is none {
+      "the outlines enclose no area (each edge goes the short way round)"
+    } else {
+      "no land is left within the box"
+    }
 
-  survey.of(land) else fail Failure.bad_input(
-    "{name}: the outlines enclose no area (each edge goes the short way round)"
-  )
+    fail Failure.bad_input("{name}: {reason}")
+  }
 }
 
 fn read_survey(file: cli.File, choice: Choice, within: Bounds?) -> Survey {

@@ -10,7 +10,7 @@ import ./layers { Layers }
 import ./rings { Ring, has_no_hole }
 import ./span { Span }
 import ./stacks { Stack }
-import ./trimming
+import ./trimming { Remains }
 
 pub type Region {
   layers: Layers,                    // for finding a place
@@ -78,31 +78,26 @@ fn span_of(coasts: [Coast]) -> Span {
   whole
 }
 
-pub fn Region.new(rings: [Ring]) -> Region {
+// Without a hole, each edge of an outline is an edge of its coast.
+pub proof fn coasts_follow_outlines(rings: [Ring], box_holes: Size) {
+  claim if has_no_hole(rings) and trimming.remains(rings, box_holes) returns land {
+    every center: Longitude {
+      if has_no_stripe_along(land.coasts, center) { has_no_stripe(rings, center) }
+    }
+  }
+}
+
+pub fn Region.new(take land: Remains) -> Region {
+  claim identical(result.coasts, (old land).coasts)
   claim every center: Longitude {
     if result.span.stays_whole_around(center) { has_no_stripe_along(result.coasts, center) }
   }
 
-  claim every center: Longitude {
-    if has_no_hole(rings) and result.span.stays_whole_around(center) {
-      has_no_stripe(rings, center)
-    }
-  }
-
-  left = trimming.remains(rings)
-
-  // Without a hole, each edge of an outline is an edge of its coast.
-  prove every center: Longitude {
-    if has_no_hole(rings) and has_no_stripe_along(left.coasts, center) {
-      has_no_stripe(rings, center)
-    }
-  }
-
   Region {
-    layers: Layers.new(left.rings),
-    index: edges.Index.new(edges.of(left.rings)),
-    span: span_of(left.coasts),
-    coasts: left.coasts,
+    layers: Layers.new(land.rings),
+    index: edges.Index.new(edges.of(land.rings)),
+    span: span_of(land.coasts),
+    coasts: land.coasts,
   }
 }
 

@@ -1,5 +1,7 @@
 import ./globe { degree }
-import ./helpers { GridPolygon, GridRing, box, cap, place, region_of, rings_of }
+import ./helpers {
+  GridPolygon, GridRing, box, cap, place, region_from, region_of, region_within, rings_of,
+}
 import ./outlines
 
 test "a region across the date line holds what's near it, and nothing round the back" {
@@ -127,7 +129,7 @@ test "a meridian's runs hold each place inside once" (
   rest: List<GridRing>,
   anywhere: Longitude,
 ) {
-  region = Region.new(rings_of(first, rest))
+  region = region_from(rings_of(first, rest))
   for longitude in [anywhere, 0, 100 * degree, -180 * degree] {
     runs = region.runs_along(longitude)
     for latitude in -quarter_turn..quarter_turn by 5 * degree {
@@ -143,8 +145,8 @@ test "turning a region over the date line changes nothing" (
   turn: Longitude,
   longitude: Longitude,
 ) {
-  expect Region.new(rings_of(first, rest, turn)).runs_along(globe.meridian(longitude + turn))
-    == Region.new(rings_of(first, rest)).runs_along(longitude)
+  expect region_from(rings_of(first, rest, turn)).runs_along(globe.meridian(longitude + turn))
+    == region_from(rings_of(first, rest)).runs_along(longitude)
 }
 
 test "trimming loses no land from the region or from its span, whatever shape the rings are" (
@@ -154,8 +156,7 @@ test "trimming loses no land from the region or from its span, whatever shape th
 ) {
   set_time_limit(120s)
   rings = rings_of(first, rest.first_items(5), turn)
-  (region, alone) =
-    (Region.new(rings), rings.map(it => Region.new([Ring { ..it, is_hole: false }])))
+  (region, alone) = (region_from(rings), rings.map(region_within))
   for step in 0..2000 {
     here = place(F64(step) * 0.0897 - 89.7, F64(step) * 137.507764 + globe.degrees(turn))
     is_land =
@@ -174,7 +175,7 @@ test "a polygon's hole erases no other polygon, whichever comes first" {
 
   around: List<Ring> = [Ring { ..country, polygon: 0 }, Ring { ..hole, polygon: 0 }]
   inside: List<Ring> = [Ring { ..enclave, polygon: 1 }]
-  region = Region.new(each(around + inside, inside + around))
+  region = region_from(each(around + inside, inside + around))
   expect [5.0, 15.0, 25.0, 35.0].map(longitude => region.contains(place(20.0, longitude)))
     == [true, true, false, true]
 }
@@ -185,12 +186,11 @@ test "the region is what some polygon covers, in either order, and its span lose
 ) {
   set_time_limit(120s)
   some_polygons = polygons.first_items(4)
-  alone = some_polygons.map(polygon => {
-    helpers.polygon_rings([polygon], turn).map(ring => Region.new([Ring { corners: ring.corners }]))
-  })
+  alone =
+    some_polygons.map(polygon => { helpers.polygon_rings([polygon], turn).map(region_within) })
 
   for order in [copy some_polygons, some_polygons.reversed()] {
-    region = Region.new(helpers.polygon_rings(order, turn))
+    region = region_from(helpers.polygon_rings(order, turn))
     for here in helpers.scattered_places(1000, turn) {
       is_land =
         alone.any(rings => rings[0].contains(here) and not rings[1..].any(it => it.contains(here)))
@@ -227,7 +227,7 @@ test "a detailed border is quick to trim and to look up, whichever way it runs" 
   border = List.filled_by(100_000, at => beside_line(heading, at * 90, at % 2 * waver - waver / 2))
   back = [9 * degree, 0].map(along => beside_line(heading, along, -5 * degree))
   lake = Ring { ..patch(heading, degree, 2 * degree, -3 * degree, -2 * degree), is_hole: true }
-  region = Region.new([Ring { corners: border + back }, lake])
+  region = region_from([Ring { corners: border + back }, lake])
   for at in 1..99_999 {
     expect region.contains(beside_line(heading, at * 90, -waver))
     expect not region.contains(beside_line(heading, at * 90, waver))
@@ -243,7 +243,7 @@ test "a raster's rows are quick to trim and to look up, in any order and whichev
   })
 
   lake = Ring { ..patch(heading, degree, 2 * degree, -3 * degree, -2 * degree), is_hole: true }
-  region = Region.new(rows + [lake])
+  region = region_from(rows + [lake])
   for row in 0..count {
     expect region.contains(beside_line(heading, row * 100 + 50, degree / 2 + 1)) == (row % 97 > 50)
   }

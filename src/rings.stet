@@ -5,12 +5,7 @@ import ./globe { Place }
 //
 // A hole erases the outlines before it. If it's part of a polygon, it erases only that polygon's.
 // The rings of one polygon come one after another.
-pub data Ring {
-  is_hole: Bool = false,
-  corners: List<Place>,
-  polygon: Size? = none,
-  is_outside_box: Bool = false,  // it's one of the holes that --within adds, which come last
-}
+pub data Ring { is_hole: Bool = false, corners: List<Place>, polygon: Size? = none }
 
 pub spec fn has_no_hole(rings: [Ring]) -> Bool {
   every ring in rings { not ring.is_hole }

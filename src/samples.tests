@@ -1,7 +1,7 @@
 import math { pi }
 import random
 import ./globe { degree }
-import ./helpers { GridRing, box, cap, region_of, rings_of }
+import ./helpers { GridRing, box, cap, region_from, region_of, rings_of }
 
 fn samples_of(text: Str) -> List<Sample> { of(region_of(text)) }
 
@@ -140,7 +140,7 @@ test "a region with no area has no samples" {
 
 test "the area matches a count of evenly spread places" (first: GridRing, rest: List<GridRing>) {
   set_time_limit(120s)
-  region = Region.new(rings_of(first, rest.first_items(2)))
+  region = region_from(rings_of(first, rest.first_items(2)))
 
   // A sunflower spiral gives each place the same share of the globe.
   count = 20_000

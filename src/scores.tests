@@ -1,7 +1,7 @@
 import math { pi }
 import ./charts { Projection }
 import ./globe { Longitude, Place, degree }
-import ./helpers { GridRing, box, cap, place, rings_of, survey_of }
+import ./helpers { GridRing, box, cap, place, rings_of, survey_from, survey_of }
 
 test "a small northern part counts for its true area, and not its degrees" {
   // Mercator draws the northern third of the area four times too large.
@@ -230,7 +230,7 @@ test "a map that's called whole isn't torn anywhere in the region" (
   center: Place,
 ) {
   set_time_limit(120s)
-  found = survey.of(rings_of(first, rest.first_items(2), turn)) else return
+  found = survey_from(rings_of(first, rest.first_items(2), turn)) else return
   for projection in Projection.all {
     for longitude in [center.longitude, found.middle().longitude] {
       chart = Chart.new(projection, Place { ..center, longitude }, found.spread())
@@ -250,7 +250,7 @@ test "any chart can be judged, and draws all of a region that it's said to show"
   center: Place,
 ) {
   set_time_limit(120s)
-  found = survey.of(rings_of(first, rest.first_items(1))) else return
+  found = survey_from(rings_of(first, rest.first_items(1))) else return
   for projection in Projection.all {
     chart = Chart.new(projection, center, found.spread())
     if judge(found, chart, :area) is not :too_large {

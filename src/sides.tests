@@ -1,8 +1,6 @@
 import ./globe { degree }
-import ./helpers { GridRing, box, cap, place, rings_of }
+import ./helpers { GridRing, box, cap, place, region_within, rings_of }
 import ./outlines
-import ./region { Region }
-import ./rings { Ring }
 
 // Returns the pieces of the first ring's first edge: their ends, and the holes on each side.
 fn first_edge(text: Str) -> List<((Place, Place), List<List<Size>>)> {
@@ -57,8 +55,7 @@ test "each side of each piece has the rings that hold the places beside it" (
 ) {
   set_time_limit(120s)
   rings = rings_of(first, rest.first_items(3), turn)
-  (layers, alone) =
-    (Layers.new(rings), rings.map(ring => Region.new([Ring { ..ring, is_hole: false }])))
+  (layers, alone) = (Layers.new(rings), rings.map(region_within))
   for edge in edges.of(rings) {
     if edge.west_end() == edge.east_end() { continue }
 

@@ -4,9 +4,9 @@ import ./charts { Spread }
 import ./coasts { Coast }
 import ./edges { Edge }
 import ./globe { Latitude, Longitude, Place, degree, half_turn, quarter_turn }
-import ./region { Region, has_no_stripe, has_no_stripe_along }
-import ./rings { Ring, has_no_hole }
+import ./region { Region, has_no_stripe_along }
 import ./samples { Sample }
+import ./trimming { Remains }
 
 pub type Survey {
   pub readonly region: Region,
@@ -34,18 +34,17 @@ fn places_along(coast: Coast) -> List<Place> {
   places
 }
 
-// Returns none if the rings enclose no area.
-pub fn of(rings: [Ring]) -> Survey? {
+// Returns none if the land has no area.
+pub fn of(take land: Remains) -> Survey? {
   claim if result is some(made) {
-    every center: Longitude {
+    identical(made.region.coasts, (old land).coasts) and every center: Longitude {
       if made.region.span.stays_whole_around(center) {
         has_no_stripe_along(made.region.coasts, center)
-          and (not has_no_hole(rings) or has_no_stripe(rings, center))
       }
     }
   }
 
-  region = Region.new(rings)
+  region = Region.new(land)
   found = samples.of(region)
   if found.is_empty() { return none }
 

@@ -1,5 +1,6 @@
-import ./helpers { GridRing, box, cap, place, rings_of, survey_of }
+import ./helpers { GridRing, box, cap, place, rings_of, survey_from, survey_of }
 import ./outlines
+import ./rings { Ring }
 import ./span { eastward }
 
 test "the middle of a region across the date line is on the date line" {
@@ -40,12 +41,12 @@ test "the middle of a long edge counts toward a region's reach" {
 }
 
 test "rings that enclose nothing have no survey" {
-  expect of(outlines.parse("outline\n0 0\n1 1\n0 0")) is none
+  expect survey_from(outlines.parse("outline\n0 0\n1 1\n0 0")) is none
 }
 
 // Returns all that a ranking and its pictures are worked out from.
 fn findings(rings: [Ring]) -> (span.Span, List<Sample>, List<Place>)? {
-  found = try of(rings)
+  found = try survey_from(rings)
   (found.region.span, found.samples, found.border)
 }
 
@@ -69,7 +70,7 @@ test "an outline and the hole that erases it change nothing, wherever they are i
   set_time_limit(120s)
   land = squeezed(rings_of(first, rest.first_items(3)), 0)
   outline = squeezed(rings_of(island, []), half_turn)[0]
-  if of([outline]) is none { return }
+  if survey_from([outline]) is none { return }
 
   hole = Ring { ..each(outline, outlines.parse(box(-90.0, 90.0, 120.0, 240.0))[0]), is_hole: true }
   (one, other) = (positions.0 % (land.size + 1), positions.1 % (land.size + 1))
@@ -119,7 +120,7 @@ test "trimmed land reaches just as far as the same land drawn directly" (
   }
 
   if direct.is_empty() {
-    expect trimmed.is_empty() or of(outlines.parse(trimmed)) is none
+    expect trimmed.is_empty() or survey_from(outlines.parse(trimmed)) is none
     return
   }
 
@@ -172,7 +173,7 @@ test "a slanting sliver counts as far as it goes, however thin" (
 
   // The thinnest may have no area that sampling finds, so there's an islet to its south.
   islet = outlines.parse(box(-2.0, -1.0, globe.degrees(west), globe.degrees(west + degree)))
-  found = of(rings + islet) else panic("the islet has no area")
+  found = survey_from(rings + islet) else panic("the islet has no area")
   expect found.region.span == span.Span { west, width: cut * degree }
   expect found.border.map(it => eastward(west, it.longitude)).max() == cut * degree
   expect found.border.map(it => it.latitude).max() == cut * degree / 10
@@ -180,6 +181,6 @@ test "a slanting sliver counts as far as it goes, however thin" (
 
 test "a lone sliver that's too thin to measure has no survey, whether it's trimmed or drawn so" {
   trimmed = "outline\n0 0\n17 170\n40 0\nhole\n0.000001 0\n3.2 32\n0 175\n80 175\n80 0\n"
-  expect of(outlines.parse(each(trimmed, "outline\n0 0\n3.2 32\n0.000001 0\n"))) is none
+  expect survey_from(outlines.parse(each(trimmed, "outline\n0 0\n3.2 32\n0.000001 0\n"))) is none
   expect survey_of(trimmed + box(-2.0, -1.0, 0.0, 1.0)).region.span.width == 32 * degree
 }

@@ -1,7 +1,6 @@
 import ./globe { Longitude, Place }
-import ./helpers { GridPolygon, GridRing, box, place }
+import ./helpers { GridPolygon, GridRing, box, place, region_from }
 import ./outlines
-import ./region { Region }
 import ./samples
 
 fn coasts_of(text: Str) -> List<List<Place>> {
@@ -70,7 +69,7 @@ test "a typed outline is kept just when the later holes leave it some area, and 
       .map(at => rings[at])
 }
 
-fn has_area(rings: [Ring]) -> Bool { not samples.of(Region.new(rings)).is_empty() }
+fn has_area(rings: [Ring]) -> Bool { not samples.of(region_from(rings)).is_empty() }
 
 test "land is kept if it's too thin to measure, or is far from its outline's edges" {
   rings = outlines.parse(
