@@ -2,7 +2,7 @@
 import ./frames { Frame, Width }
 import ./globe { degree }
 import ./pictures { Picture }
-import ./ranking { Entry }
+import ./ranking { Entry, Ranking }
 import ./rasters { Raster }
 import ./region
 import ./rings { Ring, has_no_hole }
@@ -45,15 +45,14 @@ fn square_for(frame: Frame) -> Int {
 
 pub fn Atlas.new(take survey: Survey, favor: Favor, rounding: Rounding? = none) -> Atlas {
   claim identical(result.survey, old survey) and result.favor == favor
-  claim identical(result.entries, ranking.rank(old survey, favor, rounding))
+  claim identical(result.entries, ranking.rank(old survey, favor, rounding).entries)
   claim every entry in result.entries { ranking.hides_no_cut(entry, result.survey) }
 
-  entries = ranking.rank(survey, favor, rounding)
+  Ranking { entries, uncentered_winner } = ranking.rank(survey, favor, rounding)
   best = entries[0].verdict.score() else panic("some projections can show any region")
 
   // All the close-ups share the squares, and centering the winner mustn't change the other maps.
-  fitted = entries[0].uncentered else panic("every ranked map comes from a search")
-  square = square_for(frames.close_up(fitted, survey, 800))
+  square = square_for(frames.close_up(uncentered_winner, survey, 800))
   Atlas {
     survey,
     favor,

@@ -144,7 +144,8 @@ test "the squares and the scale are fitted to the rounded winner, before it's ce
   expect coarse.close_up_style == Style { square: 5 * degree, scale: Scale.new(:area, 0.00417) }
 
   fine = Atlas.new(survey, :area, :half)
-  expect fine.entries[0].uncentered == Chart.new(:albers, helpers.place(55.5, 23.0), 4 * degree)
+  expect ranking.rank(survey, :area, :half).uncentered_winner
+    == Chart.new(:albers, helpers.place(55.5, 23.0), 4 * degree)
   expect square_for(frames.close_up(fine.entries[0].chart, survey, 800)) == 5 * degree
   expect fine.close_up_style.square == 2 * degree
 }

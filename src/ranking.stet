@@ -6,11 +6,7 @@ import ./rounding { Rounding, middle_keeps_whole }
 import ./scores { Favor, Verdict }
 import ./survey { Survey }
 
-pub data Entry {
-  chart: Chart,
-  verdict: Verdict,
-  uncentered: Chart? = none,  // as it would be with no move to the middle meridian
-}
+pub data Entry { chart: Chart, verdict: Verdict }
 
 // Less is fairer. No score makes up for cutting the region.
 fn Entry.unfairness(self) -> (Int, Int) {
@@ -218,24 +214,27 @@ fn centered(survey: Survey, found: Entry, favor: Favor) -> Entry {
   claim result.chart.spread == found.chart.spread
   claim found.chart.is_alike_on_every_meridian() or identical(result.chart, found.chart)
 
-  chart = scores.on_middle_if_alike(survey, found.chart)
-  Entry { ..try_center(survey, chart, favor), uncentered: found.chart }
+  try_center(survey, scores.on_middle_if_alike(survey, found.chart), favor)
 }
 
-fn best_center(survey: Survey, projection: Projection, favor: Favor) -> Entry {
+// A projection's fairest map, and where the search left it before any move to the middle meridian.
+data Best { entry: Entry, uncentered: Chart }
+
+fn best_center(survey: Survey, projection: Projection, favor: Favor) -> Best {
   // No map that was judged on the way is fairer than the one that's returned.
-  claim every scores.judge(_, _, _) returned tried { not is_beaten(result.verdict, tried) }
+  claim every scores.judge(_, _, _) returned tried { not is_beaten(result.entry.verdict, tried) }
 
   // No region can keep the search busy.
   claim scores.judge.calls.size <= 30_000
 
-  claim identical(result.verdict, scores.judge(survey, result.chart, favor))
-  claim is_fit_to_keep(result, survey, projection)
-  claim is_on_middle_if_alike(result.chart, survey)
+  claim identical(result.entry.verdict, scores.judge(survey, result.entry.chart, favor))
+  claim is_fit_to_keep(result.entry, survey, projection)
+  claim is_on_middle_if_alike(result.entry.chart, survey)
 
   // The search itself isn't held to the middle, since a walk that reaches a pole needs its
   // longitude to tell which way to leave.
-  centered(survey, search(survey, projection, favor), favor)
+  found = search(survey, projection, favor)
+  Best { entry: centered(survey, found, favor), uncentered: found.chart }
 }
 
 fn try_center(survey: Survey, chart: Chart, favor: Favor) -> Entry {
@@ -262,66 +261,77 @@ fn rounded(survey: Survey, exact: Entry, favor: Favor, rounding: Rounding) -> En
   // Rounding can put an azimuthal map on a pole, and then it belongs on the middle meridian too.
   chart = rounding.chart(scores.on_middle_if_alike(survey, rounding.chart(exact.chart)))
   proof middle_keeps_whole(rounding, survey.region.span, chart.center.longitude)
-  uncentered = exact.uncentered.map(found => rounding.chart(found))
-  Entry { ..try_center(survey, chart, favor), uncentered }
+  try_center(survey, chart, favor)
 }
 
 // Returns the map that stands for a projection in the ranking.
-fn contender(survey: Survey, projection: Projection, favor: Favor, rounding: Rounding?) -> Entry {
-  best = best_center(survey, projection, favor)
+fn contender(survey: Survey, best: Entry, favor: Favor, rounding: Rounding?) -> Entry {
   if rounding is some(to) { rounded(survey, best, favor, to) } else { best }
 }
 
+pub data Ranking {
+  entries: List<Entry>,      // the fairest first
+  uncentered_winner: Chart,  // as it would be with no move to the middle meridian
+}
+
 // Returns every projection at its best center, rounded if that's asked for, with the fairest first.
-pub fn rank(survey: Survey, favor: Favor, rounding: Rounding? = none) -> List<Entry> {
-  claim result.size == Projection.all.size and is_fairest_first(result)
+pub fn rank(survey: Survey, favor: Favor, rounding: Rounding? = none) -> Ranking {
+  claim result.entries.size == Projection.all.size and is_fairest_first(result.entries)
   claim every projection in Projection.all {
-    any entry in result { entry.chart.projection == projection }
+    any entry in result.entries { entry.chart.projection == projection }
   }
 
-  claim every entry in result {
+  claim every entry in result.entries {
     identical(entry.verdict, scores.judge(survey, entry.chart, favor))
   }
 
-  claim every entry in result { hides_no_cut(entry, survey) }
+  claim every entry in result.entries { hides_no_cut(entry, survey) }
   claim if rounding is none {
-    every entry in result { is_on_middle_if_alike(entry.chart, survey) }
+    every entry in result.entries { is_on_middle_if_alike(entry.chart, survey) }
   }
 
   // With no rounding, no projection's search found a fairer map than the pick.
   claim if rounding is none {
     every projection in Projection.all {
-      not is_beaten(result[0].verdict, best_center(survey, projection, favor).verdict)
+      not is_beaten(result.entries[0].verdict, best_center(survey, projection, favor).entry.verdict)
     }
   }
 
   // With no rounding, the pick never cuts a region that leaves any meridian free.
   claim if rounding is none and not survey.region.span.circles_globe() {
-    result[0].verdict is :whole(_)
+    result.entries[0].verdict is :whole(_)
   }
 
   // With rounding, each projection is ranked as the rounding of the map that it would have had.
   claim if rounding is some(to) {
     every projection in Projection.all {
-      any entry in result {
-        is_rounded(entry.chart, best_center(survey, projection, favor).chart, survey, to)
+      any entry in result.entries {
+        is_rounded(entry.chart, best_center(survey, projection, favor).entry.chart, survey, to)
       }
     }
   }
 
   // Rounding never leaves the pick cut if a seam on some round meridian would miss the region.
   claim if rounding is some(to) and to.can_keep_whole(survey.region.span) {
-    result[0].verdict is :whole(_)
+    result.entries[0].verdict is :whole(_)
   }
 
-  entries = parallel.map(Projection.all, it => contender(survey, it, favor, rounding))
+  best = parallel.map(Projection.all, it => best_center(survey, it, favor))
+  contenders = parallel.map(best, it => contender(survey, it.entry, favor, rounding))
+  prove every entry in contenders { is_judged(entry, survey, favor) }
+  prove if rounding is none {
+    every entry in contenders { is_on_middle_if_alike(entry.chart, survey) }
+  }
+
   prove if rounding is none and not survey.region.span.circles_globe() {
-    entries[Int(Projection.bonne)].verdict is :whole(_)
+    contenders[Int(Projection.bonne)].verdict is :whole(_)
   }
 
   prove if rounding is some(to) and to.can_keep_whole(survey.region.span) {
-    entries[Int(Projection.albers)].verdict is :whole(_)
+    contenders[Int(Projection.albers)].verdict is :whole(_)
   }
 
-  ranked(entries)
+  entries = ranked(contenders)
+  found = best[Int(entries[0].chart.projection)].uncentered
+  Ranking { entries, uncentered_winner: if rounding is some(to) { to.chart(found) } else { found } }
 }

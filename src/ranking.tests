@@ -2,7 +2,7 @@ import ./geometry { Point }
 import ./globe { Longitude, degree }
 import ./helpers { box, cap, place, survey_of }
 
-fn winner(text: Str, favor: Favor) -> Chart { rank(survey_of(text), favor)[0].chart }
+fn winner(text: Str, favor: Favor) -> Chart { rank(survey_of(text), favor).entries[0].chart }
 
 test "a polar cap gets an azimuthal map, centered on its pole" {
   set_time_limit(120s)
@@ -45,7 +45,7 @@ test "a large island with three far islets isn't said to be too large for a hemi
   })
 
   scattered = survey_of(box(23.3, 25.2, 162.6, 164.4) + islets.join(""))
-  expect best_center(scattered, each(:orthographic, :transverse_mercator), :area).verdict
+  expect best_center(scattered, each(:orthographic, :transverse_mercator), :area).entry.verdict
     is :whole(_)
 }
 
@@ -70,14 +70,15 @@ test "islands round the rim of any hemisphere are shown by the maps that need on
 
   found = survey_of(islands.join(""))
   for projection in [Projection.orthographic, :transverse_mercator] {
-    expect best_center(found, projection, :area).verdict is :whole(_)
+    expect best_center(found, projection, :area).entry.verdict is :whole(_)
   }
 }
 
 test "a region on the date line is ranked as it would be anywhere else, and is never cut" {
   set_time_limit(120s)
-  home = rank(survey_of(box(40.0, 60.0, -30.0, -5.0) + box(35.0, 45.0, 5.0, 20.0)), :area)
-  away = rank(survey_of(box(40.0, 60.0, 150.0, 175.0) + box(35.0, 45.0, -175.0, -160.0)), :area)
+  home = rank(survey_of(box(40.0, 60.0, -30.0, -5.0) + box(35.0, 45.0, 5.0, 20.0)), :area).entries
+  away =
+    rank(survey_of(box(40.0, 60.0, 150.0, 175.0) + box(35.0, 45.0, -175.0, -160.0)), :area).entries
   expect away.all(entry => entry.verdict is :whole(_))
   expect Set.of(away.map(entry => entry.chart.projection)) == Set.of(Projection.all)
   for at, entry in away {
@@ -89,7 +90,7 @@ test "a region on the date line is ranked as it would be anywhere else, and is n
 
 test "a belt round the globe is whole only on azimuthal maps, which then come first" {
   set_time_limit(120s)
-  entries = rank(survey_of(box(-10.0, 10.0, -180.0, 180.0)), :area)
+  entries = rank(survey_of(box(-10.0, 10.0, -180.0, 180.0)), :area).entries
   expect entries[..3].all(
     entry => entry.verdict is :whole(_) and not entry.chart.projection.has_seam
   )
@@ -100,7 +101,7 @@ test "no center on a fine grid beats the search" {
   set_time_limit(120s)
   lopsided = survey_of("outline\n10 150\n15 -140\n25 -140\n25 165\n65 170\n60 150")
   projection = each(Projection.all)
-  best = best_center(lopsided, projection, :area)
+  best = best_center(lopsided, projection, :area).entry
   for at in 0..15 * 15 {
     center = place(F64(at / 15 * 5), F64(at % 15 * 5 + 150))
     rival = try_center(lopsided, Chart.new(projection, center, lopsided.spread()), :area)
@@ -110,7 +111,7 @@ test "no center on a fine grid beats the search" {
 
 test "a center whose latitude makes no difference is level with the region" {
   wedge = survey_of("outline\n40 0\n70 0\n70 100")
-  best = best_center(wedge, each(:transverse_mercator, :mollweide, :mercator), :area)
+  best = best_center(wedge, each(:transverse_mercator, :mollweide, :mercator), :area).entry
   expect best.chart.center.latitude == wedge.middle().latitude
 }
 
@@ -147,7 +148,7 @@ test "the cones and the cylinders are on the middle meridian of any lopsided lan
     :cylindrical_equal_area,
     :equirectangular,
   ] {
-    best = best_center(land, projection, favor)
+    best = best_center(land, projection, favor).entry
     expect best.chart.center.longitude == globe.meridian((west + east) / 2)
     expect best.verdict is :whole(_)
   }
@@ -174,14 +175,14 @@ test "the azimuthal maps of any polar cap are at 0°, wherever its outline begin
     :azimuthal_equidistant,
     :orthographic,
   ] {
-    center = best_center(land, projection, favor).chart.center
+    center = best_center(land, projection, favor).entry.chart.center
     expect center == Place { latitude: side * quarter_turn, longitude: 0 }
   }
 }
 
 test "a tie goes to azimuthal maps, then cones, then the rest" {
   // This region is so small that every map with a true point in it scores 0.
-  entries = rank(survey_of(box(0.0, 0.00001, 0.0, 0.00001)), :area)
+  entries = rank(survey_of(box(0.0, 0.00001, 0.0, 0.00001)), :area).entries
   tied = entries.filter(entry => entry.unfairness() == (0, 0)).map(entry => entry.chart.projection)
   expect tied == Projection.all.filter(projection => projection != :mollweide)
   expect tied[..4].all(projection => not projection.has_seam)
@@ -194,7 +195,7 @@ test "a thin, slanting valley doesn't keep the search busy" {
     corners = [(53.88, 76.2), (47.77, 75.02), (47.77, 75.025), (53.88, 76.205)].map(
       ((latitude, longitude)) => "{up * latitude} {right * longitude}\n"
     )
-    best = best_center(survey_of("outline\n{corners.join("")}"), :stereographic, :area)
+    best = best_center(survey_of("outline\n{corners.join("")}"), :stereographic, :area).entry
 
     // The best center is some 75 degrees away, and the valley's own middle scores 0.04%.
     expect best.verdict is :whole(score) and score.overall_error() < 0.00003
@@ -210,10 +211,10 @@ fn trimmed_belt(south: F64) -> Text {
 
 test "a belt that a hole trims is ranked as the land that's left" {
   set_time_limit(120s)
-  entries = rank(survey_of(trimmed_belt(20.0)), :area)
+  entries = rank(survey_of(trimmed_belt(20.0)), :area).entries
   expect entries[0].chart.projection == :albers
   expect entries[0].chart.center.longitude == 50 * degree
-  for at, direct in rank(survey_of("outline\n30 0\n30 100\n50 100\n50 0"), :area) {
+  for at, direct in rank(survey_of("outline\n30 0\n30 100\n50 100\n50 0"), :area).entries {
     (:whole(found), :whole(expected)) = (entries[at].verdict, direct.verdict) else panic("it's cut")
     expect entries[at].chart.projection == direct.chart.projection
     expect found.overall_error().is_near(expected.overall_error(), expected.overall_error() / 100.0)
@@ -223,15 +224,15 @@ test "a belt that a hole trims is ranked as the land that's left" {
 test "a sliver that a hole leaves, or that an outline puts back, is still cut by every seam" {
   set_time_limit(120s)
   text = each(trimmed_belt(30.0001), trimmed_belt(20.0) + box(40.0, 40.000001, 100.0, 360.0))
-  for entry in rank(survey_of(text), :area) {
+  for entry in rank(survey_of(text), :area).entries {
     expect (entry.verdict is :cut(_)) == entry.chart.projection.has_seam
   }
 }
 
 // Expects each projection to have the same remark for both, and a score within 1%.
 fn check_ranked_alike(trimmed: Text, direct: Text) {
-  found = rank(survey_of(trimmed), :area)
-  for wanted in rank(survey_of(direct), :area) {
+  found = rank(survey_of(trimmed), :area).entries
+  for wanted in rank(survey_of(direct), :area).entries {
     entry =
       found.first_where(it => it.chart.projection == wanted.chart.projection) else panic("lost")
     ((remark, score), (wanted_remark, wanted_score)) = (entry.unfairness(), wanted.unfairness())
@@ -314,9 +315,9 @@ test "each rounded map is the nearest to the unrounded one, and is scored as its
 
   land = survey_of("outline\n{corners.join("\n")}")
   step = globe.from_degrees(rounding.written.to_float() else panic("it isn't a number"))
-  entries = rank(land, favor, rounding)
+  entries = rank(land, favor, rounding).entries
   expect entries.map(entry => entry.unfairness()).is_sorted()
-  for exact in rank(land, favor) {
+  for exact in rank(land, favor).entries {
     (projection, center) = (exact.chart.projection, exact.chart.center)
     latitude = modeled_nearest(center.latitude, step)
     is_polar = latitude.abs() == 90 * degree and Projection.all[..4].has(projection)
@@ -337,10 +338,10 @@ test "an azimuthal map that's rounded onto a pole takes the middle meridian" {
 
   // This land runs from 100°W to 166°W, so its middle is 47°E. It's heavier in the west.
   land = survey_of(box(75.0, 90.0, -100.0, 194.0) + box(70.0, 80.0, -100.0, -20.0))
-  exact = best_center(land, :stereographic, :area).chart.center
+  exact = best_center(land, :stereographic, :area).entry.chart.center
   expect 85 * degree < exact.latitude < 89 * degree and exact.longitude < 0
 
-  entries = rank(land, :area, :ten)
+  entries = rank(land, :area, :ten).entries
   for projection in Projection.all[..4] {
     expect entry_for(entries, projection).chart.center == place(90.0, 50.0)
   }
@@ -351,9 +352,9 @@ test "a map whose seam is rounded onto the land is cut, and ranks below the whol
 
   // Bonne's best seam is just off the tip of the long cape, at 153°E.
   land = survey_of(box(0.0, 40.0, 0.0, 60.0) + box(20.0, 21.0, -207.0, 0.0))
-  expect rank(land, :area).all(entry => entry.verdict is :whole(_))
+  expect rank(land, :area).entries.all(entry => entry.verdict is :whole(_))
 
-  entries = rank(land, :area, :five)
+  entries = rank(land, :area, :five).entries
   expect entries[..10].all(entry => entry.verdict is :whole(_))
   for (at, projection) in [(10, Projection.bonne), (11, Projection.mollweide)] {
     expect entries[at].chart.projection == projection and entries[at].verdict is :cut(_)
@@ -366,9 +367,9 @@ test "a winner that rounding cuts gives way to a whole map" {
 
   // The only gap in this belt is from 179°W to 173°W, where a multiple of 5 is, but none of 10.
   land = survey_of(box(30.0, 50.0, -173.0, 181.0))
-  expect rank(land, :area, :five)[0].chart.projection == :albers
+  expect rank(land, :area, :five).entries[0].chart.projection == :albers
 
-  entries = rank(land, :area, :ten)
+  entries = rank(land, :area, :ten).entries
   expect entries[0].chart.projection == :azimuthal_equidistant
   expect entries.all(entry => (entry.verdict is :cut(_)) == entry.chart.projection.has_seam)
 }
@@ -377,6 +378,6 @@ test "a map whose horizon is rounded onto the land can't show it" {
   set_time_limit(120s)
   land = survey_of(box(-10.0, 10.0, -83.0, 91.0))
   projection = each(Projection.orthographic, :transverse_mercator)
-  expect entry_for(rank(land, :area, :five), projection).verdict is :whole(_)
-  expect entry_for(rank(land, :area, :ten), projection).verdict is :too_large
+  expect entry_for(rank(land, :area, :five).entries, projection).verdict is :whole(_)
+  expect entry_for(rank(land, :area, :ten).entries, projection).verdict is :too_large
 }

@@ -25,8 +25,8 @@ fn patches(raster: Raster) -> Int {
 test "a region across the date line is one patch, the same as it is across Greenwich" {
   set_time_limit(120s)
   (away, home) = (survey_of(box(20.0, 50.0, 160.0, 215.0)), survey_of(box(20.0, 50.0, -20.0, 35.0)))
-  at_home = ranking.rank(home, :area)
-  for at, entry in ranking.rank(away, :area) {
+  at_home = ranking.rank(home, :area).entries
+  for at, entry in ranking.rank(away, :area).entries {
     raster = Raster.new(entry.chart, away.region, frames.close_up(entry.chart, away, 80))
     expect patches(raster) == 1
 
