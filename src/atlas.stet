@@ -1,8 +1,9 @@
 // The ranked maps of one region, drawn in one style.
+import ./entries { Entry, hides_no_cut }
 import ./frames { Frame, Width }
 import ./globe { degree }
 import ./pictures { Picture }
-import ./ranking { Entry, Ranking }
+import ./ranking { Ranking }
 import ./rasters { Raster }
 import ./region
 import ./rings { Ring, has_no_hole }
@@ -46,7 +47,7 @@ fn square_for(frame: Frame) -> Int {
 pub fn Atlas.new(take survey: Survey, favor: Favor, rounding: Rounding? = none) -> Atlas {
   claim identical(result.survey, old survey) and result.favor == favor
   claim identical(result.entries, ranking.rank(old survey, favor, rounding).entries)
-  claim every entry in result.entries { ranking.hides_no_cut(entry, result.survey) }
+  claim every entry in result.entries { hides_no_cut(entry, result.survey) }
 
   Ranking { entries, uncentered_winner } = ranking.rank(survey, favor, rounding)
   best = entries[0].verdict.score() else panic("some projections can show any region")

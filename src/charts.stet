@@ -4,6 +4,7 @@ import ./cylinders { Cylinder }
 import ./geometry { Angles, Point, Stretch }
 import ./globe { Place, degree, quarter_turn, radians }
 import ./mollweide
+import ./span { Span }
 import ./views { View }
 
 pub type Keeps = area | shape | neither
@@ -90,6 +91,13 @@ pub fn Chart.is_alike_on_every_meridian(self) -> Bool {
     }
     :bonne | :transverse_mercator | :mollweide => false
   }
+}
+
+// Moves the chart to the middle meridian of the land, if every meridian scores alike for it.
+pub fn Chart.on_middle_if_alike(self, land: Span) -> Chart {
+  if not @is_alike_on_every_meridian() { return self }
+
+  Chart.new(@projection, Place { ..@center, longitude: land.middle() }, @spread)
 }
 
 // The formulas only see longitudes from the center, so they can't tell where the date line is.

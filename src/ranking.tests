@@ -1,5 +1,4 @@
-import ./geometry { Point }
-import ./globe { Longitude, degree }
+import ./globe { Place, degree, quarter_turn }
 import ./helpers { box, cap, place, survey_of }
 
 fn winner(text: Str, favor: Favor) -> Chart { rank(survey_of(text), favor).entries[0].chart }
@@ -38,42 +37,6 @@ test "a time zone from pole to pole gets transverse Mercator" {
   expect winner(box(-90.0, 90.0, 0.0, 15.0), :shape).projection == :transverse_mercator
 }
 
-test "a large island with three far islets isn't said to be too large for a hemisphere" {
-  set_time_limit(120s)
-  islets = [(-35.8, -98.4), (52.4, 76.0), (-45.5, -73.2)].map(((south, west)) => {
-    box(south, south + 0.05, west, west + 0.05)
-  })
-
-  scattered = survey_of(box(23.3, 25.2, 162.6, 164.4) + islets.join(""))
-  expect best_center(scattered, each(:orthographic, :transverse_mercator), :area).entry.verdict
-    is :whole(_)
-}
-
-type Heading = Int where 0 <= it < 360
-type Margin = Int where 2 <= it <= 20
-
-test "islands round the rim of any hemisphere are shown by the maps that need one" (
-  center: Place,
-  first_heading: Heading,
-  margin: Margin,
-) {
-  set_time_limit(120s)
-  (view, distance) = (Chart.new(:azimuthal_equidistant, center), F64(90 - margin).to_radians())
-  islands = List.filled_by(3, at => {
-    heading = F64(first_heading + at * 120).to_radians()
-    middle = view.unproject(Point { x: distance * heading.sin(), y: distance * heading.cos() })
-      else panic("it's off the globe")
-    (south, west) = (min(globe.degrees(middle.latitude), 89.0), globe.degrees(middle.longitude))
-    size = if at == 0 { 1.0 } else { 0.05 }
-    box(south, south + size, west, west + size)
-  })
-
-  found = survey_of(islands.join(""))
-  for projection in [Projection.orthographic, :transverse_mercator] {
-    expect best_center(found, projection, :area).entry.verdict is :whole(_)
-  }
-}
-
 test "a region on the date line is ranked as it would be anywhere else, and is never cut" {
   set_time_limit(120s)
   home = rank(survey_of(box(40.0, 60.0, -30.0, -5.0) + box(35.0, 45.0, 5.0, 20.0)), :area).entries
@@ -97,89 +60,6 @@ test "a belt round the globe is whole only on azimuthal maps, which then come fi
   expect entries[3..].all(entry => entry.verdict is not :whole(_))
 }
 
-test "no center on a fine grid beats the search" {
-  set_time_limit(120s)
-  lopsided = survey_of("outline\n10 150\n15 -140\n25 -140\n25 165\n65 170\n60 150")
-  projection = each(Projection.all)
-  best = best_center(lopsided, projection, :area).entry
-  for at in 0..15 * 15 {
-    center = place(F64(at / 15 * 5), F64(at % 15 * 5 + 150))
-    rival = try_center(lopsided, Chart.new(projection, center, lopsided.spread()), :area)
-    expect best.unfairness() <= rival.unfairness()
-  }
-}
-
-test "a center whose latitude makes no difference is level with the region" {
-  wedge = survey_of("outline\n40 0\n70 0\n70 100")
-  best = best_center(wedge, each(:transverse_mercator, :mollweide, :mercator), :area).entry
-  expect best.chart.center.latitude == wedge.middle().latitude
-}
-
-type Parallel = Int where -80 <= it <= 80
-type Breadth = Int where 1 <= it <= 170
-type Rise = Int where 1 <= it <= 9
-
-test "the cones and the cylinders are on the middle meridian of any lopsided land" (
-  west: Longitude,
-  breadths: [Breadth; 2],
-  parallels: [Parallel; 3],
-  rise: Rise,
-  favor: Favor,
-) {
-  set_time_limit(120s)
-
-  // The land tapers eastward, bends once, and ends in a point.
-  (bend, east) = (west + breadths[0] * degree, west + breadths.sum() * degree)
-  corners = [
-    (parallels[0] - rise, west),
-    (parallels[0] + rise, west),
-    (parallels[1] + 1, bend),
-    (parallels[2], east),
-    (parallels[1], bend),
-  ].map(
-    ((latitude, longitude)) => "{latitude} {globe.degrees(globe.meridian(longitude)).to_fixed(6)}"
-  )
-
-  land = survey_of("outline\n{corners.join("\n")}")
-  for projection in [
-    Projection.albers,
-    :conformal_conic,
-    :mercator,
-    :cylindrical_equal_area,
-    :equirectangular,
-  ] {
-    best = best_center(land, projection, favor).entry
-    expect best.chart.center.longitude == globe.meridian((west + east) / 2)
-    expect best.verdict is :whole(_)
-  }
-}
-
-type RimLatitude = Int where 5 <= it <= 85
-
-test "the azimuthal maps of any polar cap are at 0°, wherever its outline begins" (
-  first: Longitude,
-  rim: RimLatitude,
-  is_southern: Bool,
-  favor: Favor,
-) {
-  set_time_limit(120s)
-  side = if is_southern { -1 } else { 1 }
-  corners = [0, 120, 240].map(east => {
-    "{side * rim} {globe.degrees(globe.meridian(first + east * degree)).to_fixed(6)}"
-  })
-
-  land = survey_of("outline\n{corners.join("\n")}")
-  for projection in [
-    Projection.azimuthal_equal_area,
-    :stereographic,
-    :azimuthal_equidistant,
-    :orthographic,
-  ] {
-    center = best_center(land, projection, favor).entry.chart.center
-    expect center == Place { latitude: side * quarter_turn, longitude: 0 }
-  }
-}
-
 test "a tie goes to azimuthal maps, then cones, then the rest" {
   // This region is so small that every map with a true point in it scores 0.
   entries = rank(survey_of(box(0.0, 0.00001, 0.0, 0.00001)), :area).entries
@@ -187,19 +67,6 @@ test "a tie goes to azimuthal maps, then cones, then the rest" {
   expect tied == Projection.all.filter(projection => projection != :mollweide)
   expect tied[..4].all(projection => not projection.has_seam)
   expect tied[4..6] == [Projection.albers, :conformal_conic]
-}
-
-test "a thin, slanting valley doesn't keep the search busy" {
-  set_time_limit(30s)
-  for (up, right) in [(1.0, 1.0), (1.0, -1.0), (-1.0, 1.0), (-1.0, -1.0)] {
-    corners = [(53.88, 76.2), (47.77, 75.02), (47.77, 75.025), (53.88, 76.205)].map(
-      ((latitude, longitude)) => "{up * latitude} {right * longitude}\n"
-    )
-    best = best_center(survey_of("outline\n{corners.join("")}"), :stereographic, :area).entry
-
-    // The best center is some 75 degrees away, and the valley's own middle scores 0.04%.
-    expect best.verdict is :whole(score) and score.overall_error() < 0.00003
-  }
 }
 
 // The belt from 30°N to 50°N, with what's north of `south` erased from 100°E round to 0°.

@@ -1,10 +1,10 @@
 // Words the ranking for the editor.
 import ./charts { Chart }
-import ./ranking { Entry }
+import ./entries { Entry }
+import ./globe
 import ./rasters { Counts }
 import ./scores { Favor }
 import ./survey { Survey }
-import ./globe
 
 const earth_radius_km = 6371.0088
 

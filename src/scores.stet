@@ -3,7 +3,7 @@
 // A map can be printed at any size, so an area's error is measured from the region's mean scale.
 // Errors are logarithms, which makes twice too large as bad as twice too small.
 import ./charts { Chart }
-import ./globe { Longitude, Place, quarter_turn }
+import ./globe { Longitude, quarter_turn }
 import ./survey { Survey }
 
 // What matters more to the editor, and the weight that this gives to errors of area.
@@ -84,14 +84,6 @@ fn can_show(survey: Survey, chart: Chart) -> Bool {
   }
 }
 
-// Moves a chart to the region's middle meridian, if every meridian scores alike for it.
-pub fn on_middle_if_alike(survey: Survey, chart: Chart) -> Chart {
-  if not chart.is_alike_on_every_meridian() { return chart }
-
-  center = Place { ..chart.center, longitude: survey.region.span.middle() }
-  Chart.new(chart.projection, center, chart.spread)
-}
-
 pub fn judge(survey: Survey, chart: Chart, favor: Favor) -> Verdict {
   // A map that's cut open along a meridian only counts as whole if the cut misses the region.
   claim if result is :whole(_) and chart.projection.has_seam {
@@ -100,7 +92,7 @@ pub fn judge(survey: Survey, chart: Chart, favor: Favor) -> Verdict {
 
   // Meridians that are alike are all measured on one, so that rounding can't tell them apart. They
   // differ only in where the seam falls.
-  measured = on_middle_if_alike(survey, chart)
+  measured = chart.on_middle_if_alike(survey.region.span)
   if not can_show(survey, measured) { return :too_large }
 
   is_whole = if chart.projection.has_seam {

@@ -2,11 +2,11 @@
 import colors { Color }
 import markup
 import ./atlas { Atlas }
+import ./entries { Entry }
+import ./globe
 import ./pictures { Picture }
-import ./ranking { Entry }
 import ./report { percent }
 import ./tints { Fault, Tint }
-import ./globe
 
 const columns = 3
 const margin = 32
