@@ -40,8 +40,11 @@ pub type Chart {
   formulas: Formulas,
 }
 
-// Half of the last digit that an angle is printed with.
-const half_digit = degree / 200
+// An angle is printed in degrees, to this many decimals.
+pub const angle_decimals = 2
+
+// Half of the last of those digits.
+const half_digit = degree / (10).pow(angle_decimals) / 2
 
 pub fn prints_as_pole(latitude: Int) -> Bool { latitude.abs() >= quarter_turn - half_digit }
 

@@ -1,5 +1,5 @@
 // Words the ranking for the editor.
-import ./charts { Chart }
+import ./charts { Chart, angle_decimals }
 import ./entries { Entry }
 import ./globe
 import ./rasters { Counts }
@@ -24,8 +24,8 @@ pub fn percent(error: F64) -> Text {
 }
 
 fn angle_text(angle: Int, positive: Str, negative: Str) -> Text {
-  rounded = globe.degrees(angle).round_to(2)
-  "{rounded.abs().to_fixed(2)}°{if rounded < 0.0 { negative } else { positive }}"
+  rounded = globe.degrees(angle).round_to(angle_decimals)
+  "{rounded.abs().to_fixed(angle_decimals)}°{if rounded < 0.0 { negative } else { positive }}"
 }
 
 // Returns what the editor needs to set up the same chart elsewhere.

@@ -136,17 +136,17 @@ fn slice_closely(region: Region, edge_budget: Int) -> Slicing? {
   if rough.occupied == rough.span { rough } else { slice(region, rough.occupied, edge_budget) }
 }
 
-// Strips that lie side by side: their total width, and the sum of each one's width times its two
+// Some strips added together: their total width, and the sum of each one's width times its two
 // sides.
-data Strips { width: Int = 0, moment: Int = 0 }
+data Swath { width: Int = 0, moment: Int = 0 }
 
-fn Strips.add(edit self, other: Strips, times: Int = 1) {
+fn Swath.add(edit self, other: Swath, times: Int = 1) {
   @width += other.width * times
   @moment += other.moment * times
 }
 
-// Returns the part of these strips that's between two parallels.
-fn Strips.between(self, south: Latitude, north: Latitude) -> Cell {
+// Returns the part of the swath that's between two parallels.
+fn Swath.between(self, south: Latitude, north: Latitude) -> Cell {
   area = area_between(south, north, @width)
   Cell { area, north: area * F64(south + north) / 2.0, east: area * F64(@moment) / F64(2 * @width) }
 }
@@ -161,28 +161,28 @@ fn fill_grid(region: Region, slicing: Slicing) -> Grid {
   // A run's two ends are added at once. For the rows between them, `changes` only says where the
   // strip begins and ends, so that a long run costs no more than a short one.
   var cells = List.filled(grid_size * grid_size, Cell {})
-  var changes = List.filled(grid_size * grid_size, Strips {})
+  var changes = List.filled(grid_size * grid_size, Swath {})
   each_strip(region, span, slicing.strips, (Strip { west, east, .. }, runs) => {
     column = west * grid_size / span.width
-    strip = Strips { width: east - west, moment: (east - west) * (west + east) }
+    swath = Swath { width: east - west, moment: (east - west) * (west + east) }
     for run in runs {
       (first, last) = ((run.south - bottom) / row_height, (run.north - 1 - bottom) / row_height)
       first_top = min(run.north, bottom + (first + 1) * row_height)
-      cells[first * grid_size + column].add(strip.between(run.south, first_top))
+      cells[first * grid_size + column].add(swath.between(run.south, first_top))
       if last > first {
-        cells[last * grid_size + column].add(strip.between(bottom + last * row_height, run.north))
-        changes[(first + 1) * grid_size + column].add(strip)
-        changes[last * grid_size + column].add(strip, times: -1)
+        cells[last * grid_size + column].add(swath.between(bottom + last * row_height, run.north))
+        changes[(first + 1) * grid_size + column].add(swath)
+        changes[last * grid_size + column].add(swath, times: -1)
       }
     }
   })
 
-  var passing = List.filled(grid_size, Strips {})
+  var passing = List.filled(grid_size, Swath {})
   for at, change in changes {
-    edit strips = passing[at % grid_size]
-    strips.add(change)
+    edit swath = passing[at % grid_size]
+    swath.add(change)
     south = bottom + at / grid_size * row_height
-    if strips.width > 0 { cells[at].add(strips.between(south, south + row_height)) }
+    if swath.width > 0 { cells[at].add(swath.between(south, south + row_height)) }
   }
 
   Grid { bottom, row_height, cells }

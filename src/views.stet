@@ -13,8 +13,8 @@ pub fn View.new(kind: Kind, latitude: F64) -> View {
   View { kind, sine: latitude.sin(), cosine: latitude.cos() }
 }
 
-// A place that's nearer than this to where a map is infinite is at that point, but for rounding.
-const rounding = 1e-12
+// A place that's nearer than this to where a map is infinite counts as being at that point.
+const tolerance = 1e-12
 
 // Returns the place's position, where x is to the right, y is up and z is toward the viewer.
 fn View.turn(self, angles: Angles) -> Vec3<F64> {
@@ -41,13 +41,13 @@ pub fn View.project(self, angles: Angles) -> Point? {
   arc = arc_to(position)
   radius = match @kind {
     :equal_area => 2.0 * (arc / 2.0).sin()
-    :stereographic if arc < pi - rounding => 2.0 * (arc / 2.0).tan()
+    :stereographic if arc < pi - tolerance => 2.0 * (arc / 2.0).tan()
     :equidistant => arc
     :orthographic if position.z > 0.0 => arc.sin()
     :stereographic | :orthographic => return none
     :transverse_mercator => {
       girth = position.y.hypot(position.z)
-      if girth < rounding { return none }
+      if girth < tolerance { return none }
       return Point { x: (position.x / girth).asinh(), y: position.y.atan2(position.z) }
     }
   }
