@@ -1,5 +1,5 @@
 import ./globe { Longitude, Place, degree, quarter_turn }
-import ./helpers { survey_of }
+import ./helpers { survey_of, typed_angles }
 
 type Parallel = Int where -80 <= it <= 80
 type Breadth = Int where 1 <= it <= 170
@@ -22,11 +22,9 @@ test "the cones and the cylinders are on the middle meridian of any lopsided lan
     (parallels[1] + 1, bend),
     (parallels[2], east),
     (parallels[1], bend),
-  ].map(
-    ((latitude, longitude)) => "{latitude} {globe.degrees(globe.meridian(longitude)).to_fixed(6)}"
-  )
+  ].map(((latitude, longitude)) => (latitude * degree, Int(longitude)))
 
-  land = survey_of("outline\n{corners.join("\n")}")
+  land = survey_of(typed_angles(corners))
   for projection in [
     Projection.albers,
     :conformal_conic,
@@ -50,11 +48,8 @@ test "the azimuthal maps of any polar cap are at 0°, wherever its outline begin
 ) {
   set_time_limit(120s)
   side = if is_southern { -1 } else { 1 }
-  corners = [0, 120, 240].map(east => {
-    "{side * rim} {globe.degrees(globe.meridian(first + east * degree)).to_fixed(6)}"
-  })
-
-  land = survey_of("outline\n{corners.join("\n")}")
+  corners = [0, 120, 240].map(east => (side * rim * degree, first + east * degree))
+  land = survey_of(typed_angles(corners))
   for projection in [
     Projection.azimuthal_equal_area,
     :stereographic,

@@ -1,4 +1,4 @@
-import ./helpers { place, region_from }
+import ./helpers { place, region_from, typed }
 import ./outlines
 import ./region { Region }
 import ./rings { Ring }
@@ -12,9 +12,9 @@ fn region_of(positions: [Position]) -> Region {
   region_from(rings_of(positions).map(corners => Ring { corners }))
 }
 
-fn typed(positions: [Position]) -> List<List<Place>> {
-  lines = positions.map(it => "{globe.degrees(it.latitude)} {globe.degrees(it.longitude)}")
-  outlines.parse("outline\n{lines.join("\n")}").map(ring => ring.corners)
+fn read_as_typed(positions: [Position]) -> List<List<Place>> {
+  corners = positions.map(it => (globe.degrees(it.latitude), globe.degrees(it.longitude)))
+  outlines.parse(typed(corners)).map(ring => ring.corners)
 }
 
 test "a polar cap, a wide wedge and a spiral have just the corners that they would if typed" {
@@ -23,7 +23,7 @@ test "a polar cap, a wide wedge and a spiral have just the corners that they wou
   cap = chart([(-180, coast), (-60, coast), (60, coast), (180, coast), (180, pole), (-180, pole)])
   wedge = chart([(0, coast), (100, coast), (200, coast), (200, pole), (0, pole)])
   spiral = chart([(-200, 0), (-50, 15), (50, 25), (200, 40), (50, 30), (-50, 20)])
-  for ring in [cap, wedge, spiral] { expect rings_of(ring) == typed(ring) }
+  for ring in [cap, wedge, spiral] { expect rings_of(ring) == read_as_typed(ring) }
 }
 
 test "a ring may hold a hemisphere, more than one, or the whole globe" {

@@ -13,17 +13,30 @@ pub fn place(latitude: F64, longitude: F64) -> Place {
   }
 }
 
+pub fn kind_of(is_hole: Bool) -> Str {
+  if is_hole { "hole" } else { "outline" }
+}
+
+// Returns the text of a ring. Each corner is a latitude and a longitude in degrees.
+pub fn typed(corners: [(F64, F64)], kind: Str = "outline") -> Text {
+  lines = corners.map(((latitude, longitude)) => "{latitude} {longitude}\n")
+  "{kind}\n{lines.join("")}"
+}
+
+// The same for an outline in millionths of a degree, whose longitudes may go on round the globe.
+pub fn typed_angles(corners: [(Int, Int)]) -> Text {
+  typed(corners.map(it => (globe.degrees(it.0), globe.degrees(globe.meridian(it.1)))))
+}
+
 // Returns the text of a ring, which runs east from `west` to `east` however far that is.
 pub fn box(south: F64, north: F64, west: F64, east: F64, kind: Str = "outline") -> Text {
   longitudes = List.filled_by(4, step => west + (east - west) * F64(step) / 3.0)
-  corners = longitudes.map(longitude => "{south} {longitude}")
-    + longitudes.reversed().map(longitude => "{north} {longitude}")
-  "{kind}\n{corners.join("\n")}\n"
+  typed(longitudes.map(it => (south, it)) + longitudes.reversed().map(it => (north, it)), kind)
 }
 
 // Returns the text of a ring that follows a parallel all the way round.
 pub fn cap(latitude: F64, kind: Str = "outline") -> Text {
-  "{kind}\n{latitude} 0\n{latitude} 120\n{latitude} -120\n"
+  typed([(latitude, 0.0), (latitude, 120.0), (latitude, -120.0)], kind)
 }
 
 pub fn region_from(rings: [Ring]) -> Region { Region.new(remains(rings)) }
@@ -78,4 +91,17 @@ pub fn scattered_places(count: Int, turn: Int = 0) -> List<Place> {
       F64(step) * 137.507764 + 0.1 + globe.degrees(turn),
     )
   })
+}
+
+// An outline or a hole that's a block of cells, on a grid that's nine cells round the globe.
+pub data Block { is_hole: Bool, south: Cells, height: Cells, west: Cells, width: Cells }
+type Cells = Int where 0 <= it <= 9
+
+// A plain model of typed rings, in which the last block over a cell decides.
+pub fn is_land_cell(blocks: [Block], row: Int, column: Int) -> Bool {
+  last = blocks.last_where(it => {
+    0 <= row - it.south < it.height and (column - it.west).floor_mod(9) < it.width
+  })
+
+  last is some(it) and not it.is_hole
 }

@@ -1,7 +1,11 @@
 import ./globe { Place, degree, quarter_turn }
-import ./helpers { box, cap, place, survey_of }
+import ./helpers { box, cap, place, survey_of, typed, typed_angles }
 
 fn winner(text: Str, favor: Favor) -> Chart { rank(survey_of(text), favor).entries[0].chart }
+
+fn entry_for(entries: [Entry], projection: Projection) -> Entry {
+  entries.first_where(entry => entry.chart.projection == projection) else panic("lost")
+}
 
 test "a polar cap gets an azimuthal map, centered on its pole" {
   set_time_limit(120s)
@@ -100,8 +104,7 @@ test "a sliver that a hole leaves, or that an outline puts back, is still cut by
 fn check_ranked_alike(trimmed: Text, direct: Text) {
   found = rank(survey_of(trimmed), :area).entries
   for wanted in rank(survey_of(direct), :area).entries {
-    entry =
-      found.first_where(it => it.chart.projection == wanted.chart.projection) else panic("lost")
+    entry = entry_for(found, wanted.chart.projection)
     ((remark, score), (wanted_remark, wanted_score)) = (entry.unfairness(), wanted.unfairness())
     expect remark == wanted_remark
     expect (score - wanted_score).abs() <= wanted_score / 100
@@ -127,12 +130,12 @@ data Tip { one: (Reach, Reach), other: (Reach, Reach) }
 // Returns a ring around the tip's corner at `at`. Each corner is so many of its two sides from
 // there.
 fn Tip.ring(self, kind: Str, at: (F64, F64), corners: [(Int, Int)]) -> Text {
-  lines = corners.map(((ones, others)) => {
+  placed = corners.map(((ones, others)) => {
     (north, east) = (ones * @one.0 + others * @other.0, ones * @one.1 + others * @other.1)
-    "{at.0 + F64(north) / 100.0} {at.1 + F64(east) / 100.0}\n"
+    (at.0 + F64(north) / 100.0, at.1 + F64(east) / 100.0)
   })
 
-  "{kind}\n{lines.join("")}"
+  typed(placed, kind)
 }
 
 test "the tips that holes leave of any two triangles are ranked as if drawn directly" (
@@ -150,10 +153,6 @@ test "the tips that holes leave of any two triangles are ranked as if drawn dire
   }
 
   check_ranked_alike(trimmed, direct)
-}
-
-fn entry_for(entries: [Entry], projection: Projection) -> Entry {
-  entries.first_where(entry => entry.chart.projection == projection) else panic("lost")
 }
 
 // A plain model of rounding, which tries every multiple, from the highest down.
@@ -175,12 +174,10 @@ test "each rounded map is the nearest to the unrounded one, and is scored as its
   set_time_limit(120s)
   south = min(corner.latitude, quarter_turn - height)
   corners = [(height, 0), (0, 0), (0, width / 2), (0, width), (height / 2, width / 2)].map(
-    ((north, east)) => [south + north, globe.meridian(corner.longitude + east)]
-      .map(angle => globe.degrees(angle).to_fixed(6))
-      .join(" ")
+    ((north, east)) => (south + north, corner.longitude + east)
   )
 
-  land = survey_of("outline\n{corners.join("\n")}")
+  land = survey_of(typed_angles(corners))
   step = globe.from_degrees(rounding.written.to_float() else panic("it isn't a number"))
   entries = rank(land, favor, rounding).entries
   expect entries.map(entry => entry.unfairness()).is_sorted()

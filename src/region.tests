@@ -1,6 +1,7 @@
 import ./globe { degree }
 import ./helpers {
-  GridPolygon, GridRing, box, cap, place, region_from, region_of, region_within, rings_of,
+  Block, GridPolygon, GridRing, box, cap, kind_of, place, region_from, region_of, region_within,
+  rings_of,
 }
 import ./outlines
 
@@ -40,11 +41,9 @@ type CoastLatitude = Int where -89 <= it <= 89
 // Returns an outline along a coast whose corners are 24 degrees apart, going east from `west`. Each
 // end of the coast is joined to a corner at the pole.
 fn closed_through(pole: Latitude, coast: [Int], west: Longitude, is_reversed: Bool) -> Text {
-  longitudes =
-    List.filled_by(coast.size, at => globe.degrees(globe.meridian(west + at * 24 * degree)))
-  corners = List.filled_by(coast.size, at => "{coast[at]} {longitudes[at]}")
-    + [coast.size - 1, 0].map(at => "{globe.degrees(pole)} {longitudes[at]}")
-  "outline\n{(if is_reversed { corners.reversed() } else { corners }).join("\n")}"
+  corners = List.filled_by(coast.size, at => (coast[at] * degree, west + at * 24 * degree))
+    + [coast.size - 1, 0].map(at => (Int(pole), west + at * 24 * degree))
+  helpers.typed_angles(if is_reversed { corners.reversed() } else { corners })
 }
 
 fn run_between(one: Latitude, other: Latitude) -> Run {
@@ -97,29 +96,18 @@ test "an island in a lake is land, and a hole adds nothing where it sticks out" 
   expect region.span == Span { west: 0, width: 40 * degree }
 }
 
-type Step = Int where 0 <= it <= 8
-data GridBox { is_hole: Bool, south: Step, height: Step, west: Step, width: Step }
+test "boxes match a plain model" (first: Block, rest: List<Block>) {
+  blocks = [Block { ..first, is_hole: false }] + rest
+  boxes = blocks.map(it => {
+    (south, west) = (F64(it.south * 10 - 90), F64(it.west % 9 * 40 - 340))
+    box(south, south + F64(it.height * 10), west, west + F64(it.width * 40), kind_of(it.is_hole))
+  })
 
-test "boxes match a plain model" (first: GridBox, rest: List<GridBox>) {
-  boxes = [GridBox { ..first, is_hole: false }] + rest
-  region = region_of(
-    boxes
-      .map(it => {
-        (south, west) = (F64(it.south * 10 - 80), F64(it.west * 40 - 300))
-        kind = if it.is_hole { "hole" } else { "outline" }
-        box(south, south + F64(it.height * 10), west, west + F64(it.width * 40), kind)
-      })
-      .join("")
-  )
-
-  for row in 0..16 {
+  region = region_of(boxes.join(""))
+  for row in 0..18 {
     for column in 0..9 {
-      last = boxes.last_where(it => {
-        0 <= row - it.south < it.height and (column - it.west).floor_mod(9) < it.width
-      })
-
-      expect region.contains(place(F64(row * 10 - 75), F64(column * 40 - 280)))
-        == (last is some(it) and not it.is_hole)
+      expect region.contains(place(F64(row * 10 - 85), F64(column * 40 - 320)))
+        == helpers.is_land_cell(blocks, row, column)
     }
   }
 }
@@ -157,8 +145,7 @@ test "trimming loses no land from the region or from its span, whatever shape th
   set_time_limit(120s)
   rings = rings_of(first, rest.first_items(5), turn)
   (region, alone) = (region_from(rings), rings.map(region_within))
-  for step in 0..2000 {
-    here = place(F64(step) * 0.0897 - 89.7, F64(step) * 137.507764 + globe.degrees(turn))
+  for here in helpers.scattered_places(2000, turn) {
     is_land =
       alone.find_last_where(it => it.contains(here)) is some(last) and not rings[last].is_hole
     expect region.contains(here) == is_land

@@ -1,6 +1,6 @@
 import ./centering { best_center }
 import ./geometry { Point }
-import ./helpers { box, place, survey_of }
+import ./helpers { box, place, survey_of, typed }
 
 test "a large island with three far islets isn't said to be too large for a hemisphere" {
   set_time_limit(120s)
@@ -60,9 +60,9 @@ test "a thin, slanting valley doesn't keep the search busy" {
   set_time_limit(30s)
   for (up, right) in [(1.0, 1.0), (1.0, -1.0), (-1.0, 1.0), (-1.0, -1.0)] {
     corners = [(53.88, 76.2), (47.77, 75.02), (47.77, 75.025), (53.88, 76.205)].map(
-      ((latitude, longitude)) => "{up * latitude} {right * longitude}\n"
+      ((latitude, longitude)) => (up * latitude, right * longitude)
     )
-    best = best_center(survey_of("outline\n{corners.join("")}"), :stereographic, :area).entry
+    best = best_center(survey_of(typed(corners)), :stereographic, :area).entry
 
     // The best center is some 75 degrees away, and the valley's own middle scores 0.04%.
     expect best.verdict is :whole(score) and score.overall_error() < 0.00003

@@ -1,4 +1,4 @@
-import ./helpers { GridRing, box, cap, place, rings_of, survey_from, survey_of }
+import ./helpers { Block, GridRing, box, cap, place, rings_of, survey_from, survey_of }
 import ./outlines
 import ./rings { Ring }
 import ./span { eastward }
@@ -80,9 +80,6 @@ test "an outline and the hole that erases it change nothing, wherever they are i
   expect findings(rings) == findings(land)
 }
 
-type Step = Int where 0 <= it <= 9
-data Block { is_hole: Bool, south: Step, height: Step, west: Step, width: Step }
-
 // The globe is nine cells high and nine round.
 fn cells_box(south: Int, north: Int, west: Int, east: Int, kind: Str = "outline") -> Text {
   box(F64(south * 20 - 90), F64(north * 20 - 90), F64(west * 40 - 340), F64(east * 40 - 340), kind)
@@ -100,7 +97,7 @@ test "trimmed land reaches just as far as the same land drawn directly" (
 
   var trimmed = "", direct = ""
   for it in blocks {
-    kind = if it.is_hole { "hole" } else { "outline" }
+    kind = helpers.kind_of(it.is_hole)
     if it.is_hole and trimmed.is_empty() { continue }
     trimmed.add(
       cells_box(it.south, min(it.south + it.height, 9), it.west, it.west + it.width, kind)
@@ -109,11 +106,7 @@ test "trimmed land reaches just as far as the same land drawn directly" (
 
   for row in 0..9 {
     for column in 0..9 {
-      last = blocks.last_where(it => {
-        0 <= row - it.south < it.height and (column - it.west).floor_mod(9) < it.width
-      })
-
-      if last is some(it) and not it.is_hole {
+      if helpers.is_land_cell(blocks, row, column) {
         direct.add(cells_box(row, row + 1, column, column + 1))
       }
     }
