@@ -1,5 +1,5 @@
 import ./globe { degree }
-import ./helpers { GridPolygon, GridRing, box, cap, place, region_from }
+import ./helpers { GridBounds, GridPolygon, GridRing, box, cap, region_from }
 import ./outlines
 import ./region { Region }
 import ./survey
@@ -58,21 +58,9 @@ test "a spike with no width has no say outside the box, though the box erases no
   expect found.coasts.all(coast => coast.corners.all(corner => corner.latitude <= 10 * degree))
 }
 
-type Row = Int where -12 <= it <= 12
-type Column = Int where -15 <= it <= 15
-data GridBounds { west: Column, east: Column, rows: (Row, Row) }
-
-// Its sides often run along the edges of rings on the grid.
-fn GridBounds.degrees(self) -> (F64, F64, F64, F64) {
-  (south, north) = (min(@rows.0, @rows.1), max(@rows.0, @rows.1))
-  (F64(@west * 12), F64(south) * 7.5, F64(@east * 12), F64(north) * 7.5)
-}
-
 fn expect_land_within(grid: GridBounds, rings: [Ring]) {
+  within = grid.bounds() else return
   (west, south, east, north) = grid.degrees()
-  if south == north or west == east or (west, east) == (180.0, -180.0) { return }
-
-  within = parse("{west},{south},{east},{north}")
   (whole, trimmed) = (region_from(rings), Region.new(remains_within(within, rings)))
   for here in helpers.scattered_places(1000) {
     (latitude, longitude) = (globe.degrees(here.latitude), globe.degrees(here.longitude))
@@ -108,10 +96,7 @@ test "just the land within the box remains, of polygons" (
 }
 
 test "land that's cut on every side has the box's own span and coast" (grid: GridBounds) {
-  (west, south, east, north) = grid.degrees()
-  if south == north or west == east or (west, east) == (180.0, -180.0) { return }
-
-  within = parse("{west},{south},{east},{north}")
+  within = grid.bounds() else return
   world = outlines.parse(box(-90.0, 90.0, -180.0, 0.0) + box(-90.0, 90.0, 0.0, 180.0))
   found = Region.new(remains_within(within, world))
   expect found.span == within.span

@@ -1,4 +1,5 @@
 // Shorthands that several modules' tests share.
+import ./bounds { Bounds }
 import ./globe { Place }
 import ./outlines
 import ./region { Region }
@@ -104,4 +105,25 @@ pub fn is_land_cell(blocks: [Block], row: Int, column: Int) -> Bool {
   })
 
   last is some(it) and not it.is_hole
+}
+
+// A box for --within, whose sides often run along the edges of rings on the grid.
+pub data GridBounds { west: HalfColumn, east: HalfColumn, rows: (HalfRow, HalfRow) }
+type HalfRow = Int where -12 <= it <= 12
+type HalfColumn = Int where -15 <= it <= 15
+
+// Returns its west, south, east and north.
+pub fn GridBounds.degrees(self) -> (F64, F64, F64, F64) {
+  (south, north) = (min(@rows.0, @rows.1), max(@rows.0, @rows.1))
+  (F64(@west * 12), F64(south) * 7.5, F64(@east * 12), F64(north) * 7.5)
+}
+
+// Returns the box, turned east by `turn`, or none if it has no width or no height.
+pub fn GridBounds.bounds(self, turn: Int = 0) -> Bounds? {
+  (west, south, east, north) = @degrees()
+  if south == north or west == east or (west, east) == (180.0, -180.0) { return none }
+
+  var parsed = bounds.parse("{west},{south},{east},{north}")
+  parsed.span.west = parsed.span.meridian_at(turn)
+  parsed
 }

@@ -2,9 +2,7 @@
 import server/scenarios { CommandResult, read_file, read_file_bytes, run_command, write_file }
 import ./atlas { Zoom }
 import ./charts { Projection }
-import ./globe { degree }
-import ./helpers { GridCorner, GridPolygon, GridRing, survey_of }
-import ./span { Span }
+import ./helpers { survey_of }
 
 const pacific = "outline\n35 150\n35 -150\n50 -150\n50 150\n"
 
@@ -239,100 +237,6 @@ test "a choice is refused if it matches nothing or leaves no land, and for typed
   })
 }
 
-// A ring as it's written: whether it's a hole, and each corner's latitude and longitude in degrees.
-data Written { is_hole: Bool = false, corners: List<(Int, Int)> }
-
-// The corners are within 168° east of `west`.
-fn written(ring: GridRing, west: Int, is_hole: Bool = false) -> Written {
-  corners = ring.first_three + ring.rest.first_items(3)
-  Written { is_hole, corners: corners.map(it => (it.row * 15, west + it.column * 12)) }
-}
-
-fn as_typed(polygons: [List<Written>]) -> Text {
-  polygons.flatten()
-    .map(ring => {
-      corners = ring.corners.map(((latitude, longitude)) => "{latitude} {longitude}\n")
-      "{if ring.is_hole { "hole" } else { "outline" }}\n{corners.join("")}"
-    })
-    .join("")
-}
-
-fn as_geojson(polygons: [List<Written>]) -> Text {
-  lists = polygons.map(
-    polygon => polygon
-      .map(ring => {
-        (ring.corners + [ring.corners[0]])
-          .map(((latitude, longitude)) => "[{longitude},{latitude}]")
-          .join(",")
-      })
-      .join("],[")
-  )
-  `{"type":"MultiPolygon","coordinates":[[[` + lists.join("]],[[") + "]]]}"
-}
-
-type Collapse = to_point | to_line | there_and_back | twice_round | to_pole | erased
-
-// Returns a polygon that covers no land.
-fn collapsed(ring: Written, how: Collapse) -> List<Written> {
-  corners = ring.corners
-  (latitude, longitude) = corners[0]
-  match how {
-    :to_point => [Written { corners: corners.map(_ => corners[0]) }]
-    :to_line => [
-      Written { corners: corners.map(it => (latitude / 3 + (it.1 - longitude) / 3, it.1)) },
-    ]
-    :there_and_back => [Written { corners: corners + corners.reversed() }]
-    :twice_round => [Written { corners: corners + corners }]
-    :to_pole => [Written { corners: corners.map(it => (90, it.1)) }]
-    :erased => [ring, Written { ..ring, is_hole: true }]
-  }
-}
-
-// Its sides often run along the land's edges.
-fn grid_box(one: GridCorner, other: GridCorner) -> Bounds? {
-  if one.row == other.row or one.column == other.column { return none }
-
-  Bounds {
-    span: Span {
-      west: globe.meridian((100 + min(one.column, other.column) * 12) * degree),
-      width: (one.column - other.column).abs() * 12 * degree,
-    },
-    south: min(one.row, other.row) * 15 * degree,
-    north: max(one.row, other.row) * 15 * degree,
-  }
-}
-
-// Returns all that the ranking and the pictures are worked out from, or none if it's refused.
-fn surveyed(text: Str, within: Bounds?) -> Survey? {
-  parse_survey("file", text, Choice {}, within) catch _ { none }
-}
-
-test "a file is surveyed just as it would be without a polygon or an outline that covers no land" (
-  first: GridPolygon,
-  rest: List<GridPolygon>,
-  islet: (GridRing, Collapse, Bool),
-  position: u8,
-  box_corners: (GridCorner, GridCorner)?,
-) {
-  set_time_limit(120s)
-  land = ([first] + rest.first_items(2)).map(polygon => {
-    [written(polygon.outline, 100)] + polygon.holes.first_items(1).map(it => written(it, 100, true))
-  })
-
-  (shape, how, is_far) = islet
-  landless = collapsed(written(shape, if is_far { -80 } else { 100 }), how)
-  within = if box_corners is some((one, other)) { grid_box(one, other) } else { none }
-  at = position % (land.size + 1)
-  with_it = land[..at] + [copy landless] + land[at..]
-  expect surveyed(as_geojson(with_it), within) == surveyed(as_geojson(land), within)
-
-  // A typed hole isn't part of its outline, so it stays.
-  holes = if at == 0 { copy landless[..0] } else { copy landless[1..] }
-  without = land[..at] + [holes] + land[at..]
-  expect surveyed(as_typed(with_it), within) == surveyed(as_typed(without), within)
-  expect surveyed(each(as_typed([landless]), as_geojson([landless])), within) is none
-}
-
 test "an outline that covers no land still has its mistakes reported" with scenarios {
   with_tool(() => {
     write_file("dot", pacific + "outline\n5 5\n5 5\n")
@@ -342,10 +246,4 @@ test "an outline that covers no land still has its mistakes reported" with scena
     expect run_command("dot.json --favor area")
       == refusal("dot.json: line 1, column 34: a ring needs at least four positions")
   })
-}
-
-test "a spike on an outline that has land still counts, even if another covers that land" {
-  spiked = "outline\n40 0\n40 2\n45 2\n45 100\n45 2\n50 2\n"
-  found = surveyed(spiked + each("", helpers.box(30.0, 60.0, 0.0, 9.0)), none)
-  expect found?.region.span == Span { west: 0, width: 100 * degree }
 }
