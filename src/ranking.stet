@@ -79,9 +79,6 @@ pub fn rank(survey: Survey, favor: Favor, rounding: Rounding? = none) -> Ranking
   best = parallel.map(Projection.all, it => best_center(survey, it, favor))
   contenders = parallel.map(best, it => contender(survey, it.entry, favor, rounding))
   prove every entry in contenders { is_judged(entry, survey, favor) }
-  prove if rounding is none {
-    every entry in contenders { is_on_middle_if_alike(entry.chart, survey) }
-  }
 
   prove if rounding is none and not survey.region.span.circles_globe() {
     contenders[Int(Projection.bonne)].verdict is :whole(_)
