@@ -36,7 +36,7 @@ pub spec fn Rounding.can_keep_whole(self, span: Span) -> Bool {
 }
 
 // If any round meridian keeps the span whole, so does the one that's nearest to its middle.
-proof fn middle_keeps_whole(rounding: Rounding, span: Span, center: Longitude) {
+pub proof fn middle_keeps_whole(rounding: Rounding, span: Span, center: Longitude) {
   claim if rounding.can_keep_whole(span)
       and rounding.is_nearest(center, globe.offset(span.middle(), center)) {
     span.stays_whole_around(center)
